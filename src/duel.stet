@@ -1,0 +1,36 @@
+// One duel: who plays, on what terms, and how far it has got. Its mazes are private to this module,
+// and a player learns of them only through `Duel.view`.
+import json { Json }
+import server/store
+import ./grid { Length }
+import ./sides { Pair, Side }
+
+pub type DailySteps = Int where 1 <= it <= 50
+
+// What the host proposes. Both mazes have this size.
+pub data Terms is Json { width: Length = 4, height: Length = 4, steps_per_day: DailySteps = 5 }
+
+pub data Player { id: Text, name: Text }
+
+// A seat is empty before the guest comes, and after its player leaves.
+pub type Duel { pub readonly terms: Terms, pub readonly seats: Pair<Player?> }
+pub Duel is store.Row
+pub Duel is Equal
+
+pub fn Duel.new(terms: Terms, host: Player) -> Duel {
+  Duel { terms, seats: Pair { host: some(host), guest: none } }
+}
+
+// Returns none if this member doesn't play in the duel.
+pub fn Duel.side_of(self, member_id: Str) -> Side? {
+  claim if result is some(side) { @seats.of(side) is some(player) and player.id == member_id }
+
+  Side.all.first_where(side => @seats.of(side) is some(player) and player.id == member_id)
+}
+
+// All that one player may know of a duel.
+pub data View { terms: Terms, rival_name: Text? }
+
+pub fn Duel.view(self, side: Side) -> View {
+  View { terms: @terms, rival_name: @seats.of(side.rival())?.name }
+}
