@@ -1,5 +1,7 @@
 // Who may do what. Handlers reach a stored duel only through this module, which finds the caller's
 // side of it.
+import error
+import server/http { SignedIn }
 import server/private_rows { Private }
 import server/saved_state { Tx }
 import ./duel { Duel, Player, Terms, View }
@@ -15,4 +17,16 @@ pub fn start_duel(edit state: State, tx: Tx, id: Str, terms: Terms) -> View {
   duel = Duel(terms, player_for(tx))
   state.duels.insert(id, Private(id, duel))
   duel.view(:host)
+}
+
+// Returns none unless the caller plays in this duel.
+pub fn view_of(caller: SignedIn<Text>, stored: Private<Duel>) -> View? {
+  reader = private_rows.read_as(stored.owner)
+  duel = try stored.read(reader)
+  duel.view(try duel.side_of(caller.id))
+}
+
+// Someone else's duel gets 404, as if it didn't exist.
+pub fn view_duel(state: State, caller: SignedIn<Text>, id: Str) -> View {
+  error.found(view_of(caller, error.found(state.duels.get(id))))
 }

@@ -14,12 +14,13 @@ import server/http
 import server/members
 import server/private_rows
 import server/saved_state
+import ./access
 import ./accounts
 import ./routes
 import ./state { database }
 
 // Only these can look inside a saved duel.
-claim never uses private_rows.read_as except [state.State.rules]
+claim never uses private_rows.read_as except [access.view_of, state.State.rules]
 
 fn add_routes(edit router: http.Router<Text>) {
   accounts.add_routes(edit router)

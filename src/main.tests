@@ -2,6 +2,7 @@
 import server/access_test { Customer }
 import server/request_search
 import server/scenarios { TestClient, anonymous, as_user, day, kill, start, wait }
+import server/two_worlds
 
 fn with_server(scenario: fn()) { scenarios.run(main, scenario) }
 
@@ -36,9 +37,32 @@ test "terms that are out of range are refused" with scenarios {
   })
 }
 
+test "a member's duels are listed in pages, newest first, and hidden from others" with scenarios {
+  with_server(() => {
+    (ann, bo) = (sign_up("ann"), sign_up("bo"))
+    ids = List.filled_by(3, _ => ann.post("/duels", `{}`).text_at("id"))
+    page = ann.get("/duels?limit=2")
+    expect page.int_at("duels.size") == 2 and page.text_at("duels.0.id") == ids[2]
+    expect ann.get("/duels?from={page.text_at("next")}").text_at("duels.0.id") == ids[0]
+    expect ann.get("/duels/{ids[0]}").status() == 200
+
+    expect bo.get("/duels").int_at("duels.size") == 0
+    expect bo.get("/duels/{ids[0]}").status() == 404
+    expect anonymous().get("/duels/{ids[0]}").status() == 401
+  })
+}
+
+test "nobody else can tell that Ann has a duel" with scenarios {
+  two_worlds.run(with_server, worlds => {
+    (ann, bo) = (sign_up("ann"), sign_up("bo"))
+    _ = worlds.secretly(owner: ann, outsiders: [bo, anonymous()], () => ann.post("/duels", `{}`))
+  })
+}
+
 // Creates one family. The tests that use it find each route by themselves.
 fn set_up_customer(name: Str) -> Customer {
   (parent, spare) = (sign_up(name), log_in(name))
+  _ = parent.post("/duels", `{}`)
   Customer { people: [parent], leavers: [(spare, spare.new_request("POST", "/logout", ""))] }
 }
 

@@ -3,14 +3,37 @@ import server/http { Created, Reply, Request, Response, SignedIn }
 import server/verbs { Verbs }
 import ./access
 import ./duel { Terms }
-import ./replies { duel_reply }
+import ./replies { duel_reply, DuelReply, DuelsReply }
 import ./state { database }
 
-pub fn add_routes(edit router: http.Router<Text>) { router.write("POST /duels", start_duel) }
+pub fn add_routes(edit router: http.Router<Text>) {
+  router.write("POST /duels", start_duel)
+  router.read("GET /duels", list_duels)
+  router.read("GET /duels/:id", show_duel)
+}
 
 fn start_duel(caller: SignedIn<Text>, request: Request, terms: Terms) -> Response {
   database.write(request, caller, (state, tx) => {
     id = tx.new_id()
     Created(duel_reply(id, access.start_duel(edit state, tx, id, terms))).respond()
   })
+}
+
+type PageSize = Int where 1 <= it <= 50
+data Wanted is http.Query { from: Text = "", limit: PageSize = 20 }
+
+// The newest duel comes first.
+fn list_duels(caller: SignedIn<Text>, request: Request, wanted: Wanted) -> DuelsReply {
+  database.read(request, state => {
+    rows = state.duels.all_with_key(it => it.player, caller.id).reversed()
+    page = rows.page(wanted.from, wanted.limit, (id, stored) => {
+      duel_reply(id, try access.view_of(caller, stored))
+    })
+
+    DuelsReply { duels: page.items, next: page.next }
+  })
+}
+
+fn show_duel(caller: SignedIn<Text>, request: Request, id: Str) -> DuelReply {
+  database.read(request, state => duel_reply(id, access.view_duel(state, caller, id)))
 }
