@@ -13,10 +13,21 @@ fn player_for(tx: Tx) -> Player {
 }
 
 // Saves a new duel whose host is the member that the change is for.
-pub fn start_duel(edit state: State, tx: Tx, id: Str, terms: Terms) -> View {
-  duel = Duel(terms, player_for(tx))
+pub fn start_duel(edit state: State, tx: Tx, id: Str, terms: Terms, invitation: Str) -> View {
+  duel = Duel(terms, player_for(tx), invitation)
   state.duels.insert(id, Private(id, duel))
   duel.view(:host)
+}
+
+// Makes the member that the change is for the guest of the duel that has this code, and returns
+// the duel's id.
+pub fn accept_invitation(edit state: State, tx: Tx, code: Str) -> (Text, View) {
+  (id, stored) = error.found(state.duels.find(it => it.invitation, code))
+  reader = private_rows.read_as(id)
+  var duel: Duel = stored.read(reader) else panic("a duel's owner is its id")
+  duel.seat_guest(player_for(tx))
+  state.duels.put(id, Private(id, duel))
+  (id, duel.view(:guest))
 }
 
 // Returns none unless the caller plays in this duel.

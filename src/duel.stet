@@ -1,5 +1,6 @@
 // One duel: who plays, on what terms, and how far it has got. Its mazes are private to this module,
 // and a player learns of them only through `Duel.view`.
+import error
 import json { Json }
 import server/store
 import ./grid { Length }
@@ -13,12 +14,28 @@ pub data Terms is Json { width: Length = 4, height: Length = 4, steps_per_day: D
 pub data Player { id: Text, name: Text }
 
 // A seat is empty before the guest comes, and after its player leaves.
-pub type Duel { pub readonly terms: Terms, pub readonly seats: Pair<Player?> }
+pub type Duel {
+  pub readonly terms: Terms,
+  pub readonly seats: Pair<Player?>,
+  pub readonly invitation: Text?,  // The code that seats the guest, until it's used.
+}
+
 pub Duel is store.Row
 pub Duel is Equal
 
-pub fn Duel.new(terms: Terms, host: Player) -> Duel {
-  Duel { terms, seats: Pair { host: some(host), guest: none } }
+pub fn Duel.new(terms: Terms, host: Player, invitation: Text) -> Duel {
+  Duel { terms, seats: Pair { host: some(host), guest: none }, invitation }
+}
+
+pub fn Duel.seat_guest(edit self, guest: Player) {
+  require @invitation is not none
+
+  if @side_of(guest.id) is not none {
+    fail error.conflict("Give this invitation to your rival.", code: "own_duel")
+  }
+
+  @seats.guest = guest
+  @invitation = none
 }
 
 // Returns none if this member doesn't play in the duel.
@@ -29,8 +46,8 @@ pub fn Duel.side_of(self, member_id: Str) -> Side? {
 }
 
 // All that one player may know of a duel.
-pub data View { terms: Terms, rival_name: Text? }
+pub data View { terms: Terms, invitation: Text?, rival_name: Text? }
 
 pub fn Duel.view(self, side: Side) -> View {
-  View { terms: @terms, rival_name: @seats.of(side.rival())?.name }
+  View { terms: @terms, invitation: @invitation, rival_name: @seats.of(side.rival())?.name }
 }

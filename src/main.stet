@@ -20,7 +20,11 @@ import ./routes
 import ./state { database }
 
 // Only these can look inside a saved duel.
-claim never uses private_rows.read_as except [access.view_of, state.State.rules]
+claim never uses private_rows.read_as except [
+  access.view_of,
+  access.accept_invitation,
+  state.State.rules,
+]
 
 fn add_routes(edit router: http.Router<Text>) {
   accounts.add_routes(edit router)

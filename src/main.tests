@@ -1,7 +1,9 @@
 // These tests run the real server on a simulated network, disk and clock.
+import json
+import tasks
 import server/access_test { Customer }
 import server/request_search
-import server/scenarios { TestClient, anonymous, as_user, day, kill, start, wait }
+import server/scenarios { Reply, TestClient, anonymous, as_user, day, kill, start, wait }
 import server/two_worlds
 
 fn with_server(scenario: fn()) { scenarios.run(main, scenario) }
@@ -13,6 +15,16 @@ fn sign_up(name: Str) -> TestClient {
 fn log_in(name: Str) -> TestClient {
   as_user(name)
     .with_login(anonymous().post("/login", "name={name}&password={name}+password", :form))
+}
+
+fn accept(guest: TestClient, invitation: Str) -> Reply {
+  guest.post("/invitations/accept", json.object().put("invitation", invitation).finish())
+}
+
+// Returns the path of a new duel between these two.
+fn pair_up(host: TestClient, guest: TestClient, terms: Str) -> Text {
+  invitation = host.post("/duels", terms).text_at("invitation")
+  "/duels/{accept(guest, invitation).text_at("id")}"
 }
 
 test "a duel is started once for each idempotency key, even across a crash" with scenarios {
@@ -52,23 +64,57 @@ test "a member's duels are listed in pages, newest first, and hidden from others
   })
 }
 
-test "nobody else can tell that Ann has a duel" with scenarios {
-  two_worlds.run(with_server, worlds => {
-    (ann, bo) = (sign_up("ann"), sign_up("bo"))
-    _ = worlds.secretly(owner: ann, outsiders: [bo, anonymous()], () => ann.post("/duels", `{}`))
+test "an invitation seats one guest, who isn't the host" with scenarios {
+  with_server(() => {
+    (ann, bo, cy) = (sign_up("ann"), sign_up("bo"), sign_up("cy"))
+    started = ann.post("/duels", `{}`)
+    invitation = started.text_at("invitation")
+    expect accept(ann, invitation).text_at("error") == "own_duel"
+    for guess in ["", "0", "0".repeat(60_000)] { expect accept(bo, guess).status() == 404 }
+    expect accept(bo, invitation).text_at("rival") == "ann"
+    expect accept(cy, invitation).status() == 404
+
+    seen = ann.get("/duels/{started.text_at("id")}")
+    expect seen.text_at("rival") == "bo" and not seen.contains(invitation)
   })
+}
+
+test "when two accept an invitation at once, only one is seated" with scenarios {
+  with_server(() => {
+    guests = [sign_up("bo"), sign_up("cy")]
+    invitation = sign_up("ann").post("/duels", `{}`).text_at("invitation")
+    statuses =
+      simulate(only: [], () => tasks.map_index(2, i => accept(guests[i], invitation).status()))
+    expect statuses.has(200) and statuses.has(404)
+  })
+}
+
+// The outsiders are handed every text in the scene, and an invitation is meant to work for them.
+test "nobody else can tell that Ann has a duel, without its invitation" with scenarios {
+  two_worlds.run(
+    with_server,
+    worlds => {
+      (ann, bo) = (sign_up("ann"), sign_up("bo"))
+      _ = worlds.secretly(owner: ann, outsiders: [bo, anonymous()], () => ann.post("/duels", `{}`))
+    },
+    except: ["POST /invitations/accept"],
+  )
 }
 
 // Creates one family. The tests that use it find each route by themselves.
 fn set_up_customer(name: Str) -> Customer {
-  (parent, spare) = (sign_up(name), log_in(name))
-  _ = parent.post("/duels", `{}`)
-  Customer { people: [parent], leavers: [(spare, spare.new_request("POST", "/logout", ""))] }
+  (parent, child, spare) = (sign_up(name), sign_up("little{name}"), log_in(name))
+  _ = pair_up(parent, child, `{}`)
+  Customer { people: [parent, child], leavers: [(spare, spare.new_request("POST", "/logout", ""))] }
 }
 
 test "each route keeps families apart" with scenarios {
   set_time_limit(5m)
-  access_test.run(with_server, set_up_customer)
+
+  // An invitation is meant to work for whoever is given it.
+  access_test.run(with_server, set_up_customer, [
+    :shared_input("POST /invitations/accept", "invitation"),
+  ])
 }
 
 // This sends thousands of generated requests, and fails if one breaks a rule in state.stet, causes

@@ -1,4 +1,6 @@
 // The routes of the game.
+import codec
+import json { Json }
 import server/http { Created, Reply, Request, Response, SignedIn }
 import server/verbs { Verbs }
 import ./access
@@ -8,14 +10,25 @@ import ./state { database }
 
 pub fn add_routes(edit router: http.Router<Text>) {
   router.write("POST /duels", start_duel)
+  router.write("POST /invitations/accept", accept_invitation)
   router.read("GET /duels", list_duels)
   router.read("GET /duels/:id", show_duel)
 }
 
 fn start_duel(caller: SignedIn<Text>, request: Request, terms: Terms) -> Response {
+  invitation = codec.hex(Random.bytes(10))
   database.write(request, caller, (state, tx) => {
     id = tx.new_id()
-    Created(duel_reply(id, access.start_duel(edit state, tx, id, terms))).respond()
+    Created(duel_reply(id, access.start_duel(edit state, tx, id, terms, invitation))).respond()
+  })
+}
+
+data Invitation is Json { invitation: Text }
+
+fn accept_invitation(caller: SignedIn<Text>, request: Request, sent: Invitation) -> Response {
+  database.write(request, caller, (state, tx) => {
+    (id, view) = access.accept_invitation(edit state, tx, sent.invitation)
+    http.json_of(200, duel_reply(id, view))
   })
 }
 

@@ -6,7 +6,7 @@ import server/store
 import ./duel { Duel }
 import ./sides { Side }
 
-pub data DuelIndexes { player: store.Index<Text> }
+pub data DuelIndexes { player: store.Index<Text>, invitation: store.Index<Text> }
 
 pub DuelIndexes is store.Indexes<Text, Private<Duel>> {
   fn add_keys(edit self, _id: Text, stored: Private<Duel>) {
@@ -14,6 +14,9 @@ pub DuelIndexes is store.Indexes<Text, Private<Duel>> {
     for side in Side.all {
       if seats.of(side) is some(player) { @player.add(player.id) }
     }
+
+    invitation = stored.read_for_index(@invitation).invitation
+    if invitation is some(code) { @invitation.add_unique(code) }
   }
 }
 
@@ -33,6 +36,17 @@ pub fn State.remove_member(edit self, edit tx: Tx, _member_id: Str) {
   for id in @duels.all_with_key(it => it.player, tx.user_id).keys() { @duels.remove(id) }
 }
 
+// A member joins a duel by starting it, or by using up its invitation.
+fn may_change(member_id: Str, before: Duel?, after: Duel?) -> Bool {
+  if before?.side_of(member_id) is not none { return true }
+  was = before else return after?.side_of(member_id) is some(:host)
+  was.invitation is not none
+    and after is some(now)
+    and now.invitation is none
+    and now.seats.host == was.seats.host
+    and now.side_of(member_id) is some(:guest)
+}
+
 const max_duels = 200
 
 pub State is saved_state.Stored {
@@ -44,8 +58,7 @@ pub State is saved_state.Stored {
 
     only_players = duels.all_changes(before.duels, (id, old_row, new_row) => {
       reader = private_rows.read_as(id)
-      row = old_row else new_row else return true
-      row.read(reader) is some(duel) and duel.side_of(tx.user_id) is not none
+      may_change(tx.user_id, old_row?.read(reader), new_row?.read(reader))
     })
 
     tx.guard_rule("only its players can change a duel", only_players)

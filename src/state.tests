@@ -5,7 +5,7 @@ import ./duel { Player, Terms }
 fn player(name: Str) -> Player { Player { id: name, name } }
 
 fn add_duel(edit state: State, id: Str, host: Str) {
-  state.duels.put(id, Private(id, Duel(Terms {}, player(host))))
+  state.duels.put(id, Private(id, Duel(Terms {}, player(host), "code {id} {host}")))
 }
 
 // Returns whether the rules let `user_id` make this edit, starting from a State in which Ann has
@@ -24,6 +24,17 @@ test "only its players can change a duel" {
   expect not is_allowed("bo", state => state.duels.remove("0"))
   expect not is_allowed("bo", state => add_duel(edit state, "0", "bo"))
   expect not is_allowed("bo", state => add_duel(edit state, "1", "ann"))
+}
+
+fn seat_guest(edit state: State, guest: Str) {
+  var duel = Duel(Terms {}, player("ann"), "code")
+  duel.seat_guest(player(guest))
+  state.duels.put("0", Private("0", duel))
+}
+
+test "a guest can take the empty seat, and nobody can take it for them" {
+  expect is_allowed("bo", state => seat_guest(edit state, "bo") catch _ { panic("refused") })
+  expect not is_allowed("cy", state => seat_guest(edit state, "bo") catch _ { panic("refused") })
 }
 
 test "a member has at most 200 duels" {
