@@ -4,3 +4,25 @@ pub const max_length = 8
 
 // A maze's width or height, in squares.
 pub type Length = Int where 2 <= it <= max_length
+
+pub type Coordinate = Int where 0 <= it < max_length
+
+// A square's true place in a maze, from 0 at the north-west corner.
+pub data Spot { column: Coordinate, row: Coordinate }
+
+pub table Direction | column_change: Int | row_change: Int | arrow: Char {
+  north             | 0                  | -1              | '^'
+  east              | 1                  | 0               | '>'
+  south             | 0                  | 1               | 'v'
+  west              | -1                 | 0               | '<'
+}
+
+// A maze has at most one of each, so an explorer who meets one again knows where they are.
+pub table Landmark | letter: Char {
+  treasure         | 'T'
+  exit             | 'X'
+  bell             | 'B'
+  mushroom         | 'M'
+  statue           | 'S'
+  well             | 'W'
+}

@@ -1,0 +1,124 @@
+// Mazes as lines of text. A square is three characters wide, with its symbol in the middle:
+//
+//     +---+---+
+//     | T   X |
+//     +   +---+
+//     |     W |
+//     +---+---+
+import error
+import ./grid { Coordinate, Direction, Landmark, Length, Spot }
+import ./plan { Plan, Square, Tile, TrapdoorNumber }
+
+pub table Edge | across: Str | down: Str {
+  wall         | "---"       | "|"
+  open         | "   "       | " "
+}
+
+// Draws a grid from each square's three characters, and from the edges to its west and north.
+// Those are also asked for one column and one row past the end.
+pub fn draw_grid(
+  width: Int,
+  height: Int,
+  square: fn(Int, Int) -> Text,
+  west_edge: fn(Int, Int) -> Edge,
+  north_edge: fn(Int, Int) -> Edge,
+) -> List<Text> {
+  var lines = List<Text>()
+  for row in 0..=height {
+    var edges = "+"
+    for column in 0..width { edges.add("{north_edge(column, row).across}+") }
+    lines.push(edges)
+    if row == height { break }
+
+    var squares = ""
+    for column in 0..width {
+      squares.add("{west_edge(column, row).down}{square(column, row)}")
+    }
+
+    lines.push(squares + west_edge(width, row).down)
+  }
+
+  lines
+}
+
+fn symbol(tile: Tile) -> Text {
+  match tile {
+    :floor => " "
+    :landmark(landmark) => "{landmark.letter}"
+    :stream(flow) => "{flow.arrow}"
+    :trapdoor(number) => "{number}"
+  }
+}
+
+fn square_at(plan: Plan, column: Int, row: Int) -> Square? {
+  plan.squares.get(Spot { column: try Coordinate.of(column), row: try Coordinate.of(row) })
+}
+
+pub fn draw(plan: Plan) -> List<Text> {
+  draw_grid(
+    plan.width,
+    plan.height,
+    (column, row) => {
+      square = square_at(plan, column, row) else panic("a plan fills its rectangle")
+      " {symbol(square.tile)} "
+    },
+    (column, row) => if square_at(plan, column - 1, row)?.has_east_wall == false {
+      :open
+    } else {
+      :wall
+    },
+    (column, row) => if square_at(plan, column, row - 1)?.has_south_wall == false {
+      :open
+    } else {
+      :wall
+    },
+  )
+}
+
+fn tile_for(written: Char) -> Tile? {
+  if written == ' ' { return :floor }
+  if Landmark.all.first_where(it => it.letter == written) is some(it) { return :landmark(it) }
+  if Direction.all.first_where(it => it.arrow == written) is some(it) { return :stream(it) }
+  :trapdoor(try TrapdoorNumber.of(try written.to_digit(10)))
+}
+
+// Its numbers count from 1, as a person does.
+fn misdrawn(line: Int, character: Int) -> error.Error {
+  error.bad_request(
+    "Character {character + 1} of line {line + 1} doesn't belong there.",
+    code: "bad_drawing",
+  )
+}
+
+// Reads a drawing of this size, which has to be just as `draw` would write it.
+pub fn read_plan(lines: [Text], width: Length, height: Length) -> Plan {
+  (line_count, line_size) = (2 * height + 1, 4 * width + 1)
+  if lines.size != line_count or lines.any(line => line.char_count() != line_size) {
+    fail error.bad_request(
+      "This duel's drawings have {line_count} lines of {line_size} characters.",
+      code: "wrong_size",
+    )
+  }
+
+  written = lines.map(line => line.char_list())
+  var plan = Plan { width, height, squares: Map() }
+  for row in 0..height {
+    for column in 0..width {
+      (line, at) = (2 * row + 1, 4 * column + 2)
+      plan.squares[Spot { column, row }] = Square {
+        tile: tile_for(written[line][at]) else fail misdrawn(line, at),
+        has_east_wall: column == width - 1 or written[line][at + 2] == '|',
+        has_south_wall: row == height - 1 or written[line + 1][at] == '-',
+      }
+    }
+  }
+
+  // This finds every stray character, half of a wall, and gap in the outer wall.
+  for line, expected in draw(plan) {
+    for at, character in expected.char_list() {
+      if written[line][at] != character { fail misdrawn(line, at) }
+    }
+  }
+
+  plan
+}
