@@ -17,6 +17,11 @@ pub table Direction | column_change: Int | row_change: Int | arrow: Char {
   west              | -1                 | 0               | '<'
 }
 
+// Returns none if that's outside the largest maze.
+pub fn Spot.moved(self, columns: Int, rows: Int) -> Spot? {
+  Spot { column: try Coordinate.of(@column + columns), row: try Coordinate.of(@row + rows) }
+}
+
 // A maze has at most one of each, so an explorer who meets one again knows where they are.
 pub table Landmark | letter: Char {
   treasure         | 'T'

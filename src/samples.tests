@@ -2,6 +2,7 @@
 import random
 import ./drawing
 import ./grid { Direction, Landmark, Length, Spot }
+import ./layout { Layout }
 import ./plan { Plan, Square, Tile }
 
 // The stream bends, and ends at the well. The north-east corner is closed but for its trapdoor.
@@ -18,6 +19,8 @@ pub const river_cave: List<Text> = [
 pub fn plan_of(lines: [Text]) -> Plan {
   drawing.read_plan(lines, lines[0].size / 4, lines.size / 2)
 }
+
+pub fn layout_of(lines: [Text]) -> Layout { Layout(plan_of(lines)) }
 
 // Returns a plan with a treasure and an exit, which may or may not be a fair maze.
 pub fn random_plan(edit rng: random.Rng) -> Plan {
@@ -41,4 +44,41 @@ pub fn random_plan(edit rng: random.Rng) -> Plan {
   }
 
   Plan { width, height, squares }
+}
+
+// The game's rule for a step, written slowly and with none of the program's helpers. Returns the
+// squares that the explorer passes over, in order, which is none for a wall. It gives up on a
+// stream after 100 squares, and stops in one that flows into a wall.
+pub fn plain_step(plan: Plan, from: Spot, direction: Direction) -> List<Spot> {
+  var passed = List<Spot>(), at = from, heading = direction
+  while passed.size < 100 {
+    (column, row) = (Int(at.column), Int(at.row))
+    at = match heading {
+      :north if row > 0 and not plan.squares[Spot { column, row: row - 1 }].has_south_wall => Spot {
+        column,
+        row: row - 1,
+      }
+      :west
+        if column > 0 and not plan.squares[Spot { column: column - 1, row }].has_east_wall => Spot {
+          column: column - 1,
+          row,
+        }
+      :south if not plan.squares[at].has_south_wall => Spot { column, row: row + 1 }
+      :east if not plan.squares[at].has_east_wall => Spot { column: column + 1, row }
+      else => break
+    }
+
+    passed.push(at)
+    tile = plan.squares[at].tile
+    if tile is :trapdoor(_) {
+      for spot, square in plan.squares {
+        if square.tile == tile and spot != at { passed.push(spot) }
+      }
+    }
+
+    :stream(flow) = tile else break
+    heading = flow
+  }
+
+  passed
 }
