@@ -1,5 +1,5 @@
 import random
-import ./samples { layout_of, plain_step, random_plan, river_cave }
+import ./samples { layout_of, open_room, plain_step, random_plan, river_cave }
 
 fn at(column: Int, row: Int) -> Spot { Spot { column, row } }
 
@@ -21,11 +21,6 @@ test "trapdoors work both ways" {
   cave = layout_of(river_cave)
   expect cave.after_step(at(1, 2), :west) == at(3, 0)
   expect cave.after_step(at(3, 1), :north) == at(0, 2)
-}
-
-// A maze of three squares by two, with no inner walls.
-fn open_room(top: Str, bottom: Str) -> List<Text> {
-  ["+---+---+---+", "| {top} |", "+   +   +   +", "| {bottom} |", "+---+---+---+"]
 }
 
 test "a stream that ends on a trapdoor drops the explorer through it" {

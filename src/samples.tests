@@ -3,6 +3,7 @@ import random
 import ./drawing
 import ./grid { Direction, Landmark, Length, Spot }
 import ./layout { Layout }
+import ./maze { Maze }
 import ./plan { Plan, Square, Tile }
 
 // The stream bends, and ends at the well. The north-east corner is closed but for its trapdoor.
@@ -21,6 +22,13 @@ pub fn plan_of(lines: [Text]) -> Plan {
 }
 
 pub fn layout_of(lines: [Text]) -> Layout { Layout(plan_of(lines)) }
+
+pub fn maze_of(lines: [Text]) -> Maze { Maze(layout_of(lines)) }
+
+// A maze of three squares by two, with no inner walls.
+pub fn open_room(top: Str, bottom: Str) -> List<Text> {
+  ["+---+---+---+", "| {top} |", "+   +   +   +", "| {bottom} |", "+---+---+---+"]
+}
 
 // Returns a plan with a treasure and an exit, which may or may not be a fair maze.
 pub fn random_plan(edit rng: random.Rng) -> Plan {
