@@ -5,7 +5,14 @@ import server/http { SignedIn }
 import server/private_rows { Private }
 import server/saved_state { Tx }
 import ./duel { Duel, Player, Terms, View }
+import ./sides { Side }
 import ./state { State }
+
+// This mustn't become `pub`, since it opens anyone's duel.
+fn open(stored: Private<Duel>) -> Duel {
+  reader = private_rows.read_as(stored.owner)
+  stored.read(reader) else panic("the reader is for this row's owner")
+}
 
 fn player_for(tx: Tx) -> Player {
   member = tx.members.get(tx.user_id) else panic("a change is made for a member")
@@ -23,17 +30,30 @@ pub fn start_duel(edit state: State, tx: Tx, id: Str, terms: Terms, invitation: 
 // the duel's id.
 pub fn accept_invitation(edit state: State, tx: Tx, code: Str) -> (Text, View) {
   (id, stored) = error.found(state.duels.find(it => it.invitation, code))
-  reader = private_rows.read_as(id)
-  var duel: Duel = stored.read(reader) else panic("a duel's owner is its id")
+  var duel = open(stored)
   duel.seat_guest(player_for(tx))
   state.duels.put(id, Private(id, duel))
   (id, duel.view(:guest))
 }
 
+// Changes a duel that the change's member plays in, and returns their view of it afterward. Someone
+// else's duel gets 404.
+pub fn change_duel<E>(
+  edit state: State,
+  tx: Tx,
+  id: Str,
+  change: fn(edit Duel, Side) fails E,
+) -> View {
+  var duel = open(error.found(state.duels.get(id)))
+  side = error.found(duel.side_of(tx.user_id))
+  change(edit duel, side)
+  state.duels.put(id, Private(id, duel))
+  duel.view(side)
+}
+
 // Returns none unless the caller plays in this duel.
 pub fn view_of(caller: SignedIn<Text>, stored: Private<Duel>) -> View? {
-  reader = private_rows.read_as(stored.owner)
-  duel = try stored.read(reader)
+  duel = open(stored)
   duel.view(try duel.side_of(caller.id))
 }
 

@@ -4,6 +4,8 @@ import error
 import json { Json }
 import server/store
 import ./grid { Length }
+import ./maze { Maze }
+import ./plan { Plan }
 import ./sides { Pair, Side }
 
 pub type DailySteps = Int where 1 <= it <= 50
@@ -18,13 +20,19 @@ pub type Duel {
   pub readonly terms: Terms,
   pub readonly seats: Pair<Player?>,
   pub readonly invitation: Text?,  // The code that seats the guest, until it's used.
+  mazes: Pair<Maze?>,              // By who built them.
 }
 
 pub Duel is store.Row
 pub Duel is Equal
 
 pub fn Duel.new(terms: Terms, host: Player, invitation: Text) -> Duel {
-  Duel { terms, seats: Pair { host: some(host), guest: none }, invitation }
+  Duel {
+    terms,
+    seats: Pair { host: some(host), guest: none },
+    invitation,
+    mazes: Pair { host: none, guest: none },
+  }
 }
 
 pub fn Duel.seat_guest(edit self, guest: Player) {
@@ -45,9 +53,28 @@ pub fn Duel.side_of(self, member_id: Str) -> Side? {
   Side.all.first_where(side => @seats.of(side) is some(player) and player.id == member_id)
 }
 
+// Hands in this side's maze, in place of any earlier one.
+pub fn Duel.submit(edit self, side: Side, maze: Maze) {
+  require maze.layout.plan.width == @terms.width and maze.layout.plan.height == @terms.height
+
+  @mazes.of(side) = maze
+}
+
 // All that one player may know of a duel.
-pub data View { terms: Terms, invitation: Text?, rival_name: Text? }
+pub data View {
+  terms: Terms,
+  invitation: Text?,
+  own_plan: Plan?,
+  rival_name: Text?,
+  is_rival_ready: Bool,
+}
 
 pub fn Duel.view(self, side: Side) -> View {
-  View { terms: @terms, invitation: @invitation, rival_name: @seats.of(side.rival())?.name }
+  View {
+    terms: @terms,
+    invitation: @invitation,
+    own_plan: @mazes.of(side)?.layout.plan,
+    rival_name: @seats.of(side.rival())?.name,
+    is_rival_ready: @mazes.of(side.rival()) is not none,
+  }
 }

@@ -20,11 +20,7 @@ import ./routes
 import ./state { database }
 
 // Only these can look inside a saved duel.
-claim never uses private_rows.read_as except [
-  access.view_of,
-  access.accept_invitation,
-  state.State.rules,
-]
+claim never uses private_rows.read_as except [access.open, state.State.rules]
 
 fn add_routes(edit router: http.Router<Text>) {
   accounts.add_routes(edit router)

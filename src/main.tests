@@ -5,6 +5,7 @@ import server/access_test { Customer }
 import server/request_search
 import server/scenarios { Reply, TestClient, anonymous, as_user, day, kill, start, wait }
 import server/two_worlds
+import ./samples { open_room }
 
 fn with_server(scenario: fn()) { scenarios.run(main, scenario) }
 
@@ -26,6 +27,12 @@ fn pair_up(host: TestClient, guest: TestClient, terms: Str) -> Text {
   invitation = host.post("/duels", terms).text_at("invitation")
   "/duels/{accept(guest, invitation).text_at("id")}"
 }
+
+fn submit(player: TestClient, duel: Str, lines: [Text]) -> Reply {
+  player.put("{duel}/maze", json.object().put("drawing", lines).finish())
+}
+
+const small_terms = `{"width":3,"height":2}`
 
 test "a duel is started once for each idempotency key, even across a crash" with scenarios {
   with_server(() => {
@@ -89,6 +96,39 @@ test "when two accept an invitation at once, only one is seated" with scenarios 
   })
 }
 
+test "a maze is checked, and can be redrawn" with scenarios {
+  with_server(() => {
+    (ann, bo) = (sign_up("ann"), sign_up("bo"))
+    duel = pair_up(ann, bo, small_terms)
+    expect submit(ann, duel, ["+"]).text_at("error") == "wrong_size"
+    expect submit(ann, duel, open_room("T   ?    ", "        X")).text_at("error") == "bad_drawing"
+    unfair = submit(ann, duel, open_room("T   >    ", "    >   X"))
+    expect unfair.status() == 400 and unfair.text_at("error") == "unreachable"
+    expect ann.get(duel).text_at("status") == "waiting_for_your_maze"
+
+    for top in ["T        ", "    T   W"] {
+      lines = open_room(top, "        X")
+      expect submit(ann, duel, lines).text_at("status") == "waiting_for_rival"
+      expect ann.get(duel).json_at("your_maze") == json.encode(lines)
+    }
+
+    expect submit(sign_up("cy"), duel, ["+"]).status() == 404
+  })
+}
+
+test "Bo can't tell which maze Ann has built" with scenarios {
+  two_worlds.run(with_server, worlds => {
+    (ann, bo) = (sign_up("ann"), sign_up("bo"))
+    duel = pair_up(ann, bo, small_terms)
+    _ = worlds.secretly_either(
+      owner: ann,
+      outsiders: [bo, anonymous()],
+      () => submit(ann, duel, open_room("T        ", "        X")),
+      () => submit(ann, duel, open_room("1   >   X", "T   W   1")),
+    )
+  })
+}
+
 // The outsiders are handed every text in the scene, and an invitation is meant to work for them.
 test "nobody else can tell that Ann has a duel, without its invitation" with scenarios {
   two_worlds.run(
@@ -104,7 +144,8 @@ test "nobody else can tell that Ann has a duel, without its invitation" with sce
 // Creates one family. The tests that use it find each route by themselves.
 fn set_up_customer(name: Str) -> Customer {
   (parent, child, spare) = (sign_up(name), sign_up("little{name}"), log_in(name))
-  _ = pair_up(parent, child, `{}`)
+  duel = pair_up(parent, child, small_terms)
+  _ = submit(parent, duel, open_room("1   >   X", "T   W   1"))
   Customer { people: [parent, child], leavers: [(spare, spare.new_request("POST", "/logout", ""))] }
 }
 

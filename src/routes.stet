@@ -4,7 +4,10 @@ import json { Json }
 import server/http { Created, Reply, Request, Response, SignedIn }
 import server/verbs { Verbs }
 import ./access
+import ./drawing
 import ./duel { Terms }
+import ./layout { Layout }
+import ./maze { Maze }
 import ./replies { duel_reply, DuelReply, DuelsReply }
 import ./state { database }
 
@@ -13,6 +16,7 @@ pub fn add_routes(edit router: http.Router<Text>) {
   router.write("POST /invitations/accept", accept_invitation)
   router.read("GET /duels", list_duels)
   router.read("GET /duels/:id", show_duel)
+  router.write("PUT /duels/:id/maze", submit_maze)
 }
 
 fn start_duel(caller: SignedIn<Text>, request: Request, terms: Terms) -> Response {
@@ -49,4 +53,16 @@ fn list_duels(caller: SignedIn<Text>, request: Request, wanted: Wanted) -> Duels
 
 fn show_duel(caller: SignedIn<Text>, request: Request, id: Str) -> DuelReply {
   database.read(request, state => duel_reply(id, access.view_duel(state, caller, id)))
+}
+
+data Drawing is Json { drawing: List<Text> }
+
+fn submit_maze(caller: SignedIn<Text>, request: Request, id: Str, sent: Drawing) -> Response {
+  // The maze is checked first, so that other writes needn't wait for that. Terms never change.
+  terms = database.read(request, state => access.view_duel(state, caller, id).terms)
+  maze = Maze(Layout(drawing.read_plan(sent.drawing, terms.width, terms.height)))
+  database.write(request, caller, (state, tx) => {
+    view = access.change_duel(edit state, tx, id, (duel, side) => duel.submit(side, maze))
+    http.json_of(200, duel_reply(id, view))
+  })
 }
