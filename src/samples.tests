@@ -90,3 +90,14 @@ pub fn plain_step(plan: Plan, from: Spot, direction: Direction) -> List<Spot> {
 
   passed
 }
+
+// Reads steps such as "nne".
+pub fn steps_of(letters: Str) -> List<Direction> {
+  letters.bytes.map(letter => Direction.all["nesw".find(letter) else panic("not a direction")])
+}
+
+pub fn random_maze(edit rng: random.Rng) -> Maze {
+  loop {
+    return Maze(Layout(random_plan(edit rng))) catch _ { continue }
+  }
+}

@@ -1,0 +1,94 @@
+import random
+import ./grid { Landmark }
+import ./samples { layout_of, plain_step, random_maze, river_cave, steps_of }
+
+// Starts just south of the treasure.
+fn explore_cave(letters: Str) -> Expedition {
+  var expedition = Expedition(layout_of(river_cave), Spot { column: 0, row: 1 })
+  for direction in steps_of(letters) { expedition.step(direction) }
+  expedition
+}
+
+test "an explorer feels walls, landmarks, streams and trapdoors" {
+  expect explore_cave("wnessww").journal.map(entry => entry.feeling) == [
+    :bumped,
+    :walked(:landmark(:treasure)),
+    :carried(entered: :stream(:east), landed: :landmark(:well)),
+    :walked(:floor),
+    :bumped,
+    :walked(:floor),
+    :carried(entered: :trapdoor, landed: :trapdoor),
+  ]
+}
+
+test "the exit lets out only an explorer who has the treasure" {
+  expect not explore_cave("esee").has_escaped
+  expect explore_cave("nes").has_treasure and not explore_cave("nes").has_escaped
+  expect explore_cave("nese").has_escaped
+}
+
+// A slow notebook that's kept in true positions. Each fact has the number of its fragment.
+type Model { facts: List<(Int, Spot, Fact)> = [], fragment: Int = 0, begun: Int = 1 }
+
+fn Model.touch(edit self, plan: Plan, spot: Spot) {
+  ground: Ground = match plan.squares[spot].tile {
+    :trapdoor(_) => :trapdoor
+    :stream(flow) => :stream(flow)
+    :landmark(landmark) => :landmark(landmark)
+    :floor => :floor
+  }
+
+  @facts.push((@fragment, spot, :ground(ground)))
+  if ground is not :landmark(_) { return }
+  meeting = @facts.filter(it => it.1 == spot and it.2 is :ground(_)).map(it => it.0)
+  @fragment = meeting.min() else panic("one was just added")
+  for edit it in @facts {
+    if meeting.has(it.0) { it.0 = @fragment }
+  }
+}
+
+fn Model.step(edit self, plan: Plan, from: Spot, direction: Direction) {
+  passed = plain_step(plan, from, direction)
+  @facts.push(
+    (@fragment, from, if passed.is_empty() { :wall(direction) } else { :opening(direction) })
+  )
+  if passed.size > 0 { @touch(plan, passed[0]) }
+  if passed.size > 1 {
+    (@fragment, @begun) = (@begun, @begun + 1)
+    @touch(plan, passed[passed.size - 1])
+  }
+}
+
+test "the notebook has all that was felt and no more, and joins whenever a landmark allows" {
+  var rng = random.new(2), joins = 0
+  for _ in 0..200 {
+    layout = random_maze(edit rng).layout
+    start = rng.choice(layout.plan.squares.keys().filter(spot => layout.plan.is_dry(spot)))
+      else panic("no dry land")
+    var expedition = Expedition(layout, start), model = Model {}
+    model.touch(layout.plan, start)
+    var origins: List<Spot> = [start]
+    for _ in 0..rng.below(150) {
+      direction = Direction.all[rng.below(4)]
+      model.step(layout.plan, expedition.at, direction)
+      expedition.step(direction)
+      if model.begun > origins.size { origins.push(expedition.at) }
+    }
+
+    var shown = List<(Int, Spot, Fact)>()
+    for fragment, marks in expedition.notebook.fragments {
+      for mark in marks {
+        spot = origins[fragment].moved(mark.at.east, mark.at.south) else panic("outside the maze")
+        shown.push((fragment, spot, mark.fact))
+      }
+    }
+
+    expect Set.of(shown) == Set.of(model.facts) and Set.of(shown).size == shown.size
+    here = expedition.notebook.here
+    expect here.fragment == model.fragment
+    expect origins[here.fragment].moved(here.at.east, here.at.south) == expedition.at
+    joins += expedition.journal.count(entry => entry.joined_fragments)
+  }
+
+  expect joins > 200
+}
