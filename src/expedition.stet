@@ -2,7 +2,7 @@
 // and their notebook only what they feel.
 import ./grid { Direction, Spot }
 import ./layout { Layout }
-import ./notebook { Fact, Feeling, Ground, Notebook, Offset }
+import ./notebook { Fact, Feeling, Ground, Notebook, Truth }
 import ./plan { Plan, Tile }
 
 // One line of the explorer's journal.
@@ -15,22 +15,70 @@ pub type Expedition {
   pub readonly journal: List<Entry> = [],
   pub readonly has_treasure: Bool = false,
   pub readonly has_escaped: Bool = false,
+  truth: ProofOnly<Truth>,
 }
+  // The explorer is on a square that `nobody_gets_stuck` covers.
   claim @layout.plan.is_dry(@at)
+  // The notebook has only what the explorer has felt, in the right places, and all of that is true.
+  claim @notebook.agrees(@truth, @at)
+  claim every it in @truth.felt { is_true(@layout.plan, it.0, it.1) }
+  claim @truth.origins.size == @notebook.fragments.size
+
+spec fn is_true(plan: Plan, spot: Spot, fact: Fact) -> Bool {
+  match fact {
+    :wall(direction) => plan.beyond(spot, direction) is none
+    :opening(direction) => plan.beyond(spot, direction) is not none
+    :ground(:floor) => plan.tile(spot) == :floor
+    :ground(:landmark(landmark)) => plan.tile(spot) == :landmark(landmark)
+    :ground(:stream(flow)) => plan.tile(spot) == :stream(flow)
+    :ground(:trapdoor) => plan.tile(spot) is some(:trapdoor(_))
+  }
+}
+
+// All that one step lets an explorer feel: the side that they tried, the square that they stepped
+// onto, and the one where they ended up.
+spec fn felt_in_step(layout: Layout, from: Spot, direction: Direction) -> [(Spot, Fact)] {
+  next = layout.plan.beyond(from, direction) else return [(from, :wall(direction))]
+  end = layout.after_step(from, direction)
+  [
+    (from, :opening(direction)),
+    (next, :ground(ground_at(layout.plan, next))),
+    (end, :ground(ground_at(layout.plan, end))),
+  ]
+}
 
 pub fn Expedition.new(layout: Layout, start: Spot) -> Expedition {
   require layout.plan.is_dry(start)
+  claim result.at == start
+    and result.truth.felt == [(start, :ground(ground_at(layout.plan, start)))]
+  claim not result.has_treasure and not result.has_escaped
 
-  Expedition { layout, at: start, notebook: Notebook(ground_at(layout.plan, start)) }
+  ground = ground_at(layout.plan, start)
+  spec first = Truth { origins: [start], felt: [(start, :ground(ground))] }
+  Expedition { layout, at: start, notebook: Notebook(ground), truth: proof_only(first) }
 }
 
 pub fn Expedition.step(edit self, direction: Direction) {
   claim @at == @layout.after_step(old @at, direction)
+  claim @truth.felt == old @truth.felt + felt_in_step(@layout, old @at, direction)
+  claim @has_treasure == (old @has_treasure or @layout.plan.tile(@at) == :landmark(:treasure))
+  claim @has_escaped
+    == (old @has_escaped or (@has_treasure and @layout.plan.tile(@at) == :landmark(:exit)))
 
-  feeling = feel(@layout, @at, direction)
+  (feeling, end) = (feel(@layout, @at, direction), @layout.after_step(@at, direction))
+  @truth = proof_only(
+    Truth {
+      origins: if feeling is :carried(_, _) { @truth.origins + [end] } else { @truth.origins },
+      felt: @truth.felt + felt_in_step(@layout, @at, direction),
+    }
+  )
+
+  prove @notebook.agrees(@truth, @at)
+  prove @truth.has_unique_landmarks()
+  prove @truth.explains(@at, direction, feeling, end, @notebook.fragments.size)
   joined_fragments = @notebook.record(direction, feeling)
   @journal.push(Entry { direction, feeling, joined_fragments })
-  @at = @layout.after_step(@at, direction)
+  @at = end
 
   tile = @layout.plan.tile(@at)
   if tile == :landmark(:treasure) { @has_treasure = true }
@@ -45,6 +93,8 @@ fn feel(layout: Layout, from: Spot, direction: Direction) -> Feeling {
 }
 
 fn ground_at(plan: Plan, spot: Spot) -> Ground {
+  require plan.squares.has(spot)
+
   match plan.squares[spot].tile {
     :floor => :floor
     :landmark(landmark) => :landmark(landmark)

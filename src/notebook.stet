@@ -1,6 +1,6 @@
 // An explorer's map, in fragments. This module never sees a maze or a true position. It's told just
 // what the explorer is told, so it has nothing else that it could show.
-import ./grid { Direction, Landmark, max_length }
+import ./grid { Direction, Landmark, Shift, Spot }
 
 // What a square feels like. All trapdoors feel the same.
 pub type Ground = floor | landmark(Landmark) | stream(Direction) | trapdoor
@@ -9,8 +9,6 @@ pub type Ground = floor | landmark(Landmark) | stream(Direction) | trapdoor
 pub type Feeling = bumped | walked(Ground) | carried(entered: Ground, landed: Ground)
 
 pub type Fact = ground(Ground) | wall(Direction) | opening(Direction)
-
-pub type Shift = Int where -max_length < it < max_length
 
 // A square's place in a fragment, counted from the square where that fragment began.
 pub data Offset { east: Shift = 0, south: Shift = 0 }
@@ -22,6 +20,56 @@ pub data Place { fragment: Size, at: Offset }
 pub type Notebook { pub readonly fragments: List<List<Mark>>, pub readonly here: Place }
   claim @here.fragment < @fragments.size
 
+// For proofs only: what really happened. It has the square where each fragment began, and each fact
+// that the explorer has felt, at its true place.
+pub spec data Truth { origins: List<Spot>, felt: List<(Spot, Fact)> }
+
+pub spec fn Truth.spot(self, fragment: Int, at: Offset) -> Spot? {
+  if 0 <= fragment < @origins.size { @origins[fragment].moved(at.east, at.south) } else { none }
+}
+
+pub spec fn Truth.has_felt(self, spot: Spot?, fact: Fact) -> Bool {
+  spot is some(there) and @felt.has((there, fact))
+}
+
+pub spec fn Truth.has_unique_landmarks(self) -> Bool {
+  every a: Spot, b: Spot, landmark: Landmark {
+    if @felt.has((a, :ground(:landmark(landmark))))
+        and @felt.has((b, :ground(:landmark(landmark)))) {
+      a == b
+    }
+  }
+}
+
+// Whether a step from `from` to `end` could have felt like this. If the explorer was carried off,
+// they landed where `new_fragment` begins.
+pub spec fn Truth.explains(
+  self,
+  from: Spot,
+  direction: Direction,
+  feeling: Feeling,
+  end: Spot,
+  new_fragment: Int,
+) -> Bool {
+  next = from.moved(direction.column_change, direction.row_change)
+  match feeling {
+    :bumped => @has_felt(from, :wall(direction)) and end == from
+    :walked(ground) =>
+      @has_felt(from, :opening(direction)) and @has_felt(next, :ground(ground)) and next == end
+    :carried(entered, landed) => @has_felt(from, :opening(direction))
+      and @has_felt(next, :ground(entered))
+      and @has_felt(end, :ground(landed))
+      and @spot(new_fragment, Offset {}) == end
+  }
+}
+
+// Every mark was felt just where its fragment puts it, and the explorer really is at `position`.
+pub spec fn Notebook.agrees(self, truth: Truth, position: Spot) -> Bool {
+  truth.spot(@here.fragment, @here.at) == position and every fragment, marks in @fragments {
+    every mark in marks { truth.has_felt(truth.spot(fragment, mark.at), mark.fact) }
+  }
+}
+
 pub fn Notebook.new(start: Ground) -> Notebook {
   Notebook {
     fragments: [[Mark { at: Offset {}, fact: :ground(start) }]],
@@ -31,6 +79,18 @@ pub fn Notebook.new(start: Ground) -> Notebook {
 
 // Returns whether the step joined two fragments.
 pub fn Notebook.record(edit self, direction: Direction, feeling: Feeling) -> Bool {
+  // The notebook goes on agreeing with every truth that's still possible. A join that was only a
+  // good guess would be wrong for one of them.
+  claim every truth: Truth, from: Spot, end: Spot {
+    if (old self).agrees(truth, from)
+        and truth.has_unique_landmarks()
+        and truth.explains(from, direction, feeling, end, old @fragments.size) {
+      @agrees(truth, end)
+    }
+  }
+
+  claim @fragments.size == old @fragments.size + if feeling is :carried(_, _) { 1 } else { 0 }
+
   match feeling {
     :bumped => {
       @note(:wall(direction))
@@ -50,6 +110,13 @@ pub fn Notebook.record(edit self, direction: Direction, feeling: Feeling) -> Boo
 }
 
 fn Notebook.note(edit self, fact: Fact) {
+  claim @here == old @here and @fragments.size == old @fragments.size
+  claim every truth: Truth, position: Spot {
+    if (old self).agrees(truth, position) and truth.has_felt(position, fact) {
+      @agrees(truth, position)
+    }
+  }
+
   @fragments[@here.fragment].push_unique(Mark { at: @here.at, fact })
 }
 
@@ -68,6 +135,15 @@ fn Notebook.begin_fragment(edit self) {
 
 // Returns whether this square is a landmark that another fragment has, and so joined the two.
 fn Notebook.arrive(edit self, ground: Ground) -> Bool {
+  claim @fragments.size == old @fragments.size
+  claim every truth: Truth, position: Spot {
+    if (old self).agrees(truth, position)
+        and truth.has_felt(position, :ground(ground))
+        and truth.has_unique_landmarks() {
+      @agrees(truth, position)
+    }
+  }
+
   @note(:ground(ground))
   :landmark(landmark) = ground else return false
   seen = @find_elsewhere(landmark) else return false
@@ -77,6 +153,11 @@ fn Notebook.arrive(edit self, ground: Ground) -> Bool {
 }
 
 fn Notebook.find_elsewhere(self, landmark: Landmark) -> Place? {
+  claim if result is some(seen) {
+    seen.fragment < @fragments.size
+      and @fragments[seen.fragment].has(Mark { at: seen.at, fact: :ground(:landmark(landmark)) })
+  }
+
   for fragment, marks in @fragments {
     if fragment == @here.fragment { continue }
     for mark in marks {
@@ -89,7 +170,25 @@ fn Notebook.find_elsewhere(self, landmark: Landmark) -> Place? {
 
 // Moves the newer fragment into the older. Both places are the square that the explorer is on.
 fn Notebook.join(edit self, older: Place, newer: Place) {
+  require older.fragment < @fragments.size and newer.fragment < @fragments.size
+  claim @fragments.size == old @fragments.size
+  claim every truth: Truth, position: Spot {
+    if (old self).agrees(truth, position)
+        and truth.spot(older.fragment, older.at) == position
+        and truth.spot(newer.fragment, newer.at) == position {
+      @agrees(truth, position)
+    }
+  }
+
   for mark in replace(edit @fragments[newer.fragment], []) {
+    invariant every truth: Truth, position: Spot {
+      if (old self).agrees(truth, position)
+          and truth.spot(older.fragment, older.at) == position
+          and truth.spot(newer.fragment, newer.at) == position {
+        @agrees(truth, position)
+      }
+    }
+
     at = Offset {
       east: mark.at.east - newer.at.east + older.at.east,
       south: mark.at.south - newer.at.south + older.at.south,
