@@ -1,0 +1,167 @@
+// The part of a duel that comes after both mazes are in: days, steps and who has won.
+import error
+import server/store
+import ./expedition { Entry, Expedition }
+import ./grid { Direction, Spot }
+import ./maze { Maze }
+import ./notebook { Notebook }
+import ./sides { Pair, Side }
+
+// Day 1 is the first 24 hours. No two Moments are further apart than this allows.
+pub type Day = Int where 1 <= it <= 100_000_000
+
+pub type StepsPerDay = Int where 1 <= it <= 100
+
+// A quota on what one explorer can store.
+pub const max_steps = 5_000
+
+// `maze` is the one that they explore. Their position and notebook are worked out from their steps
+// each time, so that what's proved of an Expedition holds for whatever has been saved.
+data Explorer {
+  maze: Maze,
+  start: Spot,
+  steps_per_day: StepsPerDay,
+  steps: List<Direction> = [],
+  escaped_on: Day? = none,
+}
+
+// `latest_day` is the day of the last step. It keeps a clock that's set back from undoing a day.
+pub type Race { began: Moment, latest_day: Day, explorers: Pair<Explorer> }
+  // Nobody has taken more steps than they've been given.
+  claim every side in Side.all { is_within_allowance(@explorers.of(side), @latest_day) }
+
+pub Race is store.Row
+pub Race is Equal
+
+spec fn is_within_allowance(explorer: Explorer, day: Day) -> Bool {
+  explorer.steps.size <= day * explorer.steps_per_day
+}
+
+pub data Entrant { maze: Maze, start: Spot, steps_per_day: StepsPerDay }
+  where maze.layout.plan.is_dry(start)
+
+pub fn Race.new(host: Entrant, guest: Entrant, now: Moment) -> Race {
+  Race {
+    began: now,
+    latest_day: 1,
+    explorers: Pair { host: host.set_out(), guest: guest.set_out() },
+  }
+}
+
+fn Entrant.set_out(self) -> Explorer {
+  Explorer { maze: @maze, start: @start, steps_per_day: @steps_per_day }
+}
+
+fn Explorer.replay(self) -> Expedition {
+  var expedition = Expedition(@maze.layout, @start)
+  for direction in @steps { expedition.step(direction) }
+  expedition
+}
+
+fn Race.day_at(self, now: Moment) -> Day {
+  claim result == max(@latest_day, 1 + (now - @began).ms() / 86_400_000)
+
+  max(@latest_day, 1 + (now - @began).ms() / (24h).ms())
+}
+
+// Steps that weren't used on earlier days are still there.
+fn Explorer.steps_left(self, today: Day) -> Int { today * @steps_per_day - @steps.size }
+
+// Takes these steps, or none if there aren't enough left. Any that follow an escape are dropped.
+pub fn Race.walk(edit self, side: Side, steps: [Direction], now: Moment) -> List<Entry> {
+  claim if fails { identical(self, old self) }
+  claim identical(@explorers.of(side.rival()), (old @explorers).of(side.rival()))
+
+  today = @day_at(now)
+  var explorer = copy @explorers.of(side)
+  explorer.check_may_take(steps.size, today)
+
+  var expedition = explorer.replay(), taken = 0
+  while taken < steps.size and not expedition.has_escaped {
+    expedition.step(steps[taken])
+    taken += 1
+  }
+
+  explorer.steps.extend(steps[..taken])
+  if expedition.has_escaped { explorer.escaped_on = today }
+  @latest_day = today
+  @explorers.of(side) = explorer
+  copy expedition.journal.last_items(taken)
+}
+
+fn Explorer.check_may_take(self, count: Size, today: Day) {
+  if @escaped_on is not none { fail error.conflict("You're already out.", code: "escaped") }
+  left = @steps_left(today)
+  if count > left {
+    fail error.conflict("That's too many steps: you have {left} left.", code: "too_many_steps")
+  }
+
+  if @steps.size + count > max_steps {
+    fail error.conflict("A journal has room for {max_steps} steps.", code: "journal_full")
+  }
+}
+
+// `escaped` means that the rival has the rest of today in which to draw.
+pub type Outcome = exploring | escaped | won | drawn | lost
+
+fn outcome(own_escape: Day?, rival_escape: Day?, today: Day) -> Outcome {
+  match (own_escape, rival_escape) {
+    (some(own), some(rival)) => if own < rival {
+      :won
+    } else if own == rival {
+      :drawn
+    } else {
+      :lost
+    }
+    (some(own), none) => if own < today { :won } else { :escaped }
+    (none, some(rival)) => if rival < today { :lost } else { :exploring }
+    (none, none) => :exploring
+  }
+}
+
+// The two players are told the same story, and the one who gets out first wins.
+pub proof fn outcomes_are_fair(ann: Day?, bo: Day?, today: Day) {
+  claim (outcome(ann, bo, today) is :won) == (outcome(bo, ann, today) is :lost)
+  claim (outcome(ann, bo, today) is :drawn) == (ann is not none and ann == bo)
+  claim (outcome(ann, bo, today) is :won) == (ann is some(day) and day < (bo else today))
+}
+
+// How one player is doing. None of it tells them anything about the maze that they're in.
+pub data Standing {
+  outcome: Outcome,
+  day: Day,
+  next_day_at: Moment,
+  steps_taken: Size,
+  steps_left: Int,
+  escaped_on: Day?,
+  rival_steps_taken: Size,
+  rival_escaped_on: Day?,
+}
+
+pub fn Race.standing(self, side: Side, now: Moment) -> Standing {
+  (own, rival, today) = (@explorers.of(side), @explorers.of(side.rival()), @day_at(now))
+  Standing {
+    outcome: outcome(own.escaped_on, rival.escaped_on, today),
+    day: today,
+    next_day_at: @began + 24h * today,
+    steps_taken: own.steps.size,
+    steps_left: own.steps_left(today),
+    escaped_on: own.escaped_on,
+    rival_steps_taken: rival.steps.size,
+    rival_escaped_on: rival.escaped_on,
+  }
+}
+
+// All that one player has found out about the maze that they're in.
+pub data Findings { notebook: Notebook, journal: List<Entry>, has_treasure: Bool }
+
+pub fn Race.findings(self, side: Side) -> Findings {
+  expedition = @explorers.of(side).replay()
+  Findings {
+    notebook: expedition.notebook,
+    journal: expedition.journal,
+    has_treasure: expedition.has_treasure,
+  }
+}
+
+pub fn Race.maze_built_by(self, side: Side) -> read Maze { @explorers.of(side.rival()).maze }

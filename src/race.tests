@@ -1,0 +1,66 @@
+import ./samples { maze_of, river_cave, steps_of }
+
+// Both start just south of the treasure, so "nese" gets them out.
+fn new_race(steps_per_day: StepsPerDay) -> Race {
+  entrant = Entrant { maze: maze_of(river_cave), start: Spot { column: 0, row: 1 }, steps_per_day }
+  Race(entrant, entrant, on_day(1))
+}
+
+fn on_day(day: Int) -> Moment { Moment.epoch() + 24h * day }
+
+// Returns how many steps were taken, or the code of the refusal.
+fn Race.send(edit self, side: Side, letters: Str, day: Int) -> Text {
+  entries = @walk(side, steps_of(letters), on_day(day)) catch e { return e.client_code() }
+  "{entries.size}"
+}
+
+fn Race.outcomes(self, day: Int) -> List<Outcome> {
+  Side.all.map(side => @standing(side, on_day(day)).outcome)
+}
+
+test "a bump costs a step, and a list that's too long takes none" {
+  var race = new_race(3)
+  expect race.send(:host, "ww", 1) == "2"
+  expect race.send(:host, "nn", 1) == "too_many_steps"
+  expect race.findings(:host).journal.size == 2
+  expect race.send(:host, "n", 1) == "1" and race.findings(:host).has_treasure
+  expect race.standing(:host, on_day(1)).steps_left == 0
+  expect race.standing(:guest, on_day(1)).steps_left == 3
+}
+
+test "new steps come every 24 hours, and unused ones are kept" {
+  race = new_race(3)
+  expect race.standing(:host, on_day(2) - 1ms).steps_left == 3
+  expect race.standing(:host, on_day(2) - 1ms).next_day_at == on_day(2)
+  expect race.standing(:host, on_day(2)).steps_left == 6
+  expect race.standing(:host, on_day(1_000_000)).steps_left == 3_000_000
+}
+
+test "the first one out wins at the end of that day, and the other may still finish" {
+  var race = new_race(5)
+  expect race.send(:guest, "nesew", 1) == "4"
+  expect race.send(:guest, "w", 1) == "escaped"
+  expect race.outcomes(1) == [:exploring, :escaped]
+  expect race.outcomes(2) == [:lost, :won]
+  expect race.send(:host, "nese", 2) == "4"
+  expect race.outcomes(2) == [:lost, :won]
+}
+
+test "getting out on the same day is a draw" {
+  var race = new_race(2)
+  for side in Side.all { expect race.send(side, "nese", 2) == "4" }
+  expect race.outcomes(2) == [:drawn, :drawn] and race.outcomes(3) == [:drawn, :drawn]
+}
+
+test "a clock that's set back doesn't let anyone escape before their rival did" {
+  var race = new_race(5)
+  expect race.standing(:host, on_day(-5)).steps_left == 5
+  expect race.send(:guest, "nese", 3) == "4" and race.send(:host, "nese", 1) == "4"
+  expect race.outcomes(4) == [:drawn, :drawn]
+}
+
+test "a journal fills up" {
+  var race = new_race(100)
+  expect race.send(:host, "w".repeat(4_999), 100) == "4999"
+  expect race.send(:host, "ww", 100) == "journal_full" and race.send(:host, "w", 100) == "1"
+}
