@@ -5,8 +5,15 @@ import ./layout { Layout }
 import ./notebook { Fact, Feeling, Ground, Notebook, Truth }
 import ./plan { Plan, Tile }
 
+pub type Milestone = took_treasure | escaped
+
 // One line of the explorer's journal.
-pub data Entry { direction: Direction, feeling: Feeling, joined_fragments: Bool }
+pub data Entry {
+  direction: Direction,
+  feeling: Feeling,
+  joined_fragments: Bool,
+  milestone: Milestone?,
+}
 
 pub type Expedition {
   layout: Layout,
@@ -77,12 +84,16 @@ pub fn Expedition.step(edit self, direction: Direction) {
   prove @truth.has_unique_landmarks()
   prove @truth.explains(@at, direction, feeling, end, @notebook.fragments.size)
   joined_fragments = @notebook.record(direction, feeling)
-  @journal.push(Entry { direction, feeling, joined_fragments })
   @at = end
 
+  var milestone: Milestone? = none
   tile = @layout.plan.tile(@at)
-  if tile == :landmark(:treasure) { @has_treasure = true }
-  if tile == :landmark(:exit) and @has_treasure { @has_escaped = true }
+  if tile == :landmark(:treasure) and not @has_treasure {
+    (@has_treasure, milestone) = (true, :took_treasure)
+  }
+
+  if tile == :landmark(:exit) and @has_treasure { (@has_escaped, milestone) = (true, :escaped) }
+  @journal.push(Entry { direction, feeling, joined_fragments, milestone })
 }
 
 fn feel(layout: Layout, from: Spot, direction: Direction) -> Feeling {
