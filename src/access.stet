@@ -23,7 +23,7 @@ fn player_for(tx: Tx) -> Player {
 pub fn start_duel(edit state: State, tx: Tx, id: Str, terms: Terms, invitation: Str) -> View {
   duel = Duel(terms, player_for(tx), invitation)
   state.duels.insert(id, Private(id, duel))
-  duel.view(:host)
+  duel.view(:host, tx.now)
 }
 
 // Makes the member that the change is for the guest of the duel that has this code, and returns
@@ -33,7 +33,7 @@ pub fn accept_invitation(edit state: State, tx: Tx, code: Str) -> (Text, View) {
   var duel = open(stored)
   duel.seat_guest(player_for(tx))
   state.duels.put(id, Private(id, duel))
-  (id, duel.view(:guest))
+  (id, duel.view(:guest, tx.now))
 }
 
 // Changes a duel that the change's member plays in, and returns their view of it afterward. Someone
@@ -48,16 +48,16 @@ pub fn change_duel<E>(
   side = error.found(duel.side_of(tx.user_id))
   change(edit duel, side)
   state.duels.put(id, Private(id, duel))
-  duel.view(side)
+  duel.view(side, tx.now)
 }
 
 // Returns none unless the caller plays in this duel.
-pub fn view_of(caller: SignedIn<Text>, stored: Private<Duel>) -> View? {
+pub fn view_of(caller: SignedIn<Text>, stored: Private<Duel>, now: Moment) -> View? {
   duel = open(stored)
-  duel.view(try duel.side_of(caller.id))
+  duel.view(try duel.side_of(caller.id), now)
 }
 
 // Someone else's duel gets 404, as if it didn't exist.
-pub fn view_duel(state: State, caller: SignedIn<Text>, id: Str) -> View {
-  error.found(view_of(caller, error.found(state.duels.get(id))))
+pub fn view_duel(state: State, caller: SignedIn<Text>, id: Str, now: Moment) -> View {
+  error.found(view_of(caller, error.found(state.duels.get(id)), now))
 }

@@ -3,9 +3,11 @@
 import error
 import json { Json }
 import server/store
-import ./grid { Length }
+import ./expedition { Entry }
+import ./grid { Direction, Length }
 import ./maze { Maze }
 import ./plan { Plan }
+import ./race { Entrant, Race, Standing, StepsPerDay }
 import ./sides { Pair, Side }
 
 pub type DailySteps = Int where 1 <= it <= 50
@@ -15,12 +17,15 @@ pub data Terms is Json { width: Length = 4, height: Length = 4, steps_per_day: D
 
 pub data Player { id: Text, name: Text }
 
+// While they're being built, the mazes are kept by who built them.
+type Stage = building(Pair<Maze?>) | racing(Race)
+
 // A seat is empty before the guest comes, and after its player leaves.
 pub type Duel {
   pub readonly terms: Terms,
   pub readonly seats: Pair<Player?>,
   pub readonly invitation: Text?,  // The code that seats the guest, until it's used.
-  mazes: Pair<Maze?>,              // By who built them.
+  stage: Stage,
 }
 
 pub Duel is store.Row
@@ -31,7 +36,7 @@ pub fn Duel.new(terms: Terms, host: Player, invitation: Text) -> Duel {
     terms,
     seats: Pair { host: some(host), guest: none },
     invitation,
-    mazes: Pair { host: none, guest: none },
+    stage: :building(Pair { host: none, guest: none }),
   }
 }
 
@@ -53,28 +58,68 @@ pub fn Duel.side_of(self, member_id: Str) -> Side? {
   Side.all.first_where(side => @seats.of(side) is some(player) and player.id == member_id)
 }
 
-// Hands in this side's maze, in place of any earlier one.
-pub fn Duel.submit(edit self, side: Side, maze: Maze) {
+// Hands in this side's maze, in place of any earlier one. The race begins once both are in.
+pub fn Duel.submit(edit self, side: Side, maze: Maze, now: Moment) {
   require maze.layout.plan.width == @terms.width and maze.layout.plan.height == @terms.height
 
-  @mazes.of(side) = maze
+  :building(earlier) = @stage else fail error.conflict(
+    "The race has begun, so the mazes can't change.",
+    code: "already_begun",
+  )
+
+  var mazes = copy earlier
+  mazes.of(side) = maze
+  @stage = if mazes.host is some(by_host) and mazes.guest is some(by_guest) {
+    :racing(
+      Race(drop_into(by_guest, @terms.steps_per_day), drop_into(by_host, @terms.steps_per_day), now)
+    )
+  } else {
+    :building(mazes)
+  }
 }
 
-// All that one player may know of a duel.
+// An explorer starts on any dry square but the treasure's. There's always one, such as the exit.
+fn drop_into(maze: Maze, steps_per_day: StepsPerDay) -> Entrant {
+  plan = maze.layout.plan
+  starts = plan.squares.keys()
+    .filter(spot => plan.is_dry(spot) and plan.tile(spot) != :landmark(:treasure))
+  Entrant { maze, start: starts[Random.below(starts.size)], steps_per_day }
+}
+
+fn not_begun() -> error.Error {
+  error.conflict("The race begins once both mazes are in.", code: "not_begun")
+}
+
+fn Duel.race(self) -> edit Race? {
+  match edit @stage {
+    :building(_) => none
+    :racing(race) => race
+  }
+}
+
+pub fn Duel.walk(edit self, side: Side, steps: [Direction], now: Moment) -> List<Entry> {
+  edit race = @race() else fail not_begun()
+  race.walk(side, steps, now)
+}
+
+// All that one player may know of a duel. They have a `standing` once the race has begun.
 pub data View {
   terms: Terms,
   invitation: Text?,
   own_plan: Plan?,
   rival_name: Text?,
-  is_rival_ready: Bool,
+  standing: Standing?,
 }
 
-pub fn Duel.view(self, side: Side) -> View {
+pub fn Duel.view(self, side: Side, now: Moment) -> View {
   View {
     terms: @terms,
     invitation: @invitation,
-    own_plan: @mazes.of(side)?.layout.plan,
+    own_plan: match @stage {
+      :building(mazes) => mazes.of(side)?.layout.plan
+      :racing(race) => race.maze_built_by(side).layout.plan
+    },
     rival_name: @seats.of(side.rival())?.name,
-    is_rival_ready: @mazes.of(side.rival()) is not none,
+    standing: @race()?.standing(side, now),
   }
 }

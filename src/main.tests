@@ -5,7 +5,7 @@ import server/access_test { Customer }
 import server/request_search
 import server/scenarios { Reply, TestClient, anonymous, as_user, day, kill, start, wait }
 import server/two_worlds
-import ./samples { open_room }
+import ./samples { open_room, steps_of }
 
 fn with_server(scenario: fn()) { scenarios.run(main, scenario) }
 
@@ -33,6 +33,23 @@ fn submit(player: TestClient, duel: Str, lines: [Text]) -> Reply {
 }
 
 const small_terms = `{"width":3,"height":2}`
+
+fn walk(player: TestClient, duel: Str, letters: Str) -> Reply {
+  player.post(
+    "{duel}/steps",
+    json.object().put("steps", steps_of(letters).map(it => it.name)).finish(),
+  )
+}
+
+// From any start, "nww" fetches the treasure, and then "see" gets out.
+fn plain_room() -> List<Text> { open_room("T        ", "        X") }
+
+fn start_race(host: TestClient, guest: TestClient, terms: Str = small_terms) -> Text {
+  duel = pair_up(host, guest, terms)
+  expect submit(host, duel, plain_room()).status() == 200
+  expect submit(guest, duel, plain_room()).text_at("status") == "racing"
+  duel
+}
 
 test "a duel is started once for each idempotency key, even across a crash" with scenarios {
   with_server(() => {
@@ -116,17 +133,92 @@ test "a maze is checked, and can be redrawn" with scenarios {
   })
 }
 
-test "Bo can't tell which maze Ann has built" with scenarios {
-  two_worlds.run(with_server, worlds => {
+test "a race is run over several days, and outlasts a crash" with scenarios {
+  with_server(() => {
+    (ann, bo) = (sign_up("ann"), sign_up("bo"))
+    duel = start_race(ann, bo)
+    expect submit(ann, duel, plain_room()).text_at("error") == "already_begun"
+    expect walk(bo, duel, "nwwsee").text_at("error") == "too_many_steps"
+    first = walk(bo, duel, "nwwse")
+    expect first.int_at("steps.size") == 5 and first.int_at("race.steps_left") == 0
+    expect first.contains("The treasure is yours!")
+
+    kill()
+    start([])
+    expect walk(bo, duel, "e").status() == 409
+    wait(day)
+    expect walk(bo, duel, "e").text_at("race.outcome") == "escaped"
+    expect ann.get(duel).int_at("race.rival_escaped_on") == 2
+
+    wait(day)
+    expect bo.get(duel).text_at("race.outcome") == "won"
+    expect walk(ann, duel, "nwwsee").text_at("race.outcome") == "lost"
+  })
+}
+
+test "each explores the other's maze, once both are in" with scenarios {
+  with_server(() => {
     (ann, bo) = (sign_up("ann"), sign_up("bo"))
     duel = pair_up(ann, bo, small_terms)
-    _ = worlds.secretly_either(
-      owner: ann,
-      outsiders: [bo, anonymous()],
-      () => submit(ann, duel, open_room("T        ", "        X")),
-      () => submit(ann, duel, open_room("1   >   X", "T   W   1")),
-    )
+    (by_ann, by_bo) = (open_room("W   T    ", "        X"), open_room("B   T    ", "        X"))
+    _ = submit(ann, duel, by_ann)
+    expect walk(bo, duel, "n").text_at("error") == "not_begun"
+    expect submit(bo, duel, by_bo).json_at("your_maze") == json.encode(by_bo)
+    expect walk(ann, duel, "wwsn").text_at("steps.3.onto") == "bell"
+    expect walk(bo, duel, "wwsn").text_at("steps.3.onto") == "well"
+
+    expect walk(ann, duel, "").status() == 400
+    expect ann.post("{duel}/steps", `{"steps":["up"]}`).status() == 400
+    expect walk(sign_up("cy"), duel, "n").status() == 404
   })
+}
+
+test "steps that are sent at once never overdraw the day, or undo the rival's" with scenarios {
+  with_server(() => {
+    players = [sign_up("ann"), sign_up("bo")]
+    duel = start_race(players[0], players[1])
+    statuses =
+      simulate(only: [], () => tasks.map_index(6, i => walk(players[i % 2], duel, "nn").status()))
+    expect statuses.sorted() == [200, 200, 200, 200, 409, 409]
+    for player in players { expect player.get(duel).int_at("race.steps_taken") == 4 }
+  })
+}
+
+// This runs many times, with a crash, a power loss or a failing disk at each write in turn.
+test "whatever fails, an acknowledged step is kept and a retry doesn't take it twice"
+    with scenarios {
+  with_server(() => {
+    ann = sign_up("ann")
+    duel = start_race(ann, sign_up("bo"))
+    keyed = List.filled_by(3, i => ann.with_header("idempotency-key", "key-{i}"))
+    replies = simulate(() => tasks.map_index(3, i => walk(keyed[i], duel, "n")))
+    expect ann.get(duel).int_at("race.steps_taken") >= replies.count(it => it.end is :status(200))
+
+    for client in keyed { expect walk(client, duel, "n").status() == 200 }
+    expect ann.get(duel).int_at("race.steps_taken") == 3
+  })
+}
+
+// The two mazes differ only in the wall between the first two columns, and Bo only walks south.
+test "Bo can't tell which maze Ann has built, except by walking into the difference"
+    with scenarios {
+  two_worlds.run(
+    with_server,
+    worlds => {
+      (ann, bo) = (sign_up("ann"), sign_up("bo"))
+      duel = pair_up(ann, bo, small_terms)
+      _ = worlds.secretly_either(
+        owner: ann,
+        outsiders: [bo, anonymous()],
+        () => submit(ann, duel, plain_room()),
+        () => submit(ann, duel, open_room("T |      ", "        X")),
+      )
+
+      _ = submit(bo, duel, plain_room())
+      _ = walk(bo, duel, "ss")
+    },
+    except: ["POST /duels/:id/steps"],
+  )
 }
 
 // The outsiders are handed every text in the scene, and an invitation is meant to work for them.
@@ -135,7 +227,14 @@ test "nobody else can tell that Ann has a duel, without its invitation" with sce
     with_server,
     worlds => {
       (ann, bo) = (sign_up("ann"), sign_up("bo"))
-      _ = worlds.secretly(owner: ann, outsiders: [bo, anonymous()], () => ann.post("/duels", `{}`))
+      started = worlds.secretly(
+        owner: ann,
+        outsiders: [bo, anonymous()],
+        () => ann.post("/duels", small_terms),
+      )
+      duel = "/duels/{started.text_at("id")}"
+      _ = submit(bo, duel, plain_room())
+      _ = walk(bo, duel, "n")
     },
     except: ["POST /invitations/accept"],
   )
@@ -144,8 +243,8 @@ test "nobody else can tell that Ann has a duel, without its invitation" with sce
 // Creates one family. The tests that use it find each route by themselves.
 fn set_up_customer(name: Str) -> Customer {
   (parent, child, spare) = (sign_up(name), sign_up("little{name}"), log_in(name))
-  duel = pair_up(parent, child, small_terms)
-  _ = submit(parent, duel, open_room("1   >   X", "T   W   1"))
+  _ = submit(parent, pair_up(parent, child, small_terms), open_room("1   >   X", "T   W   1"))
+  _ = walk(child, start_race(parent, child), "nww")
   Customer { people: [parent, child], leavers: [(spare, spare.new_request("POST", "/logout", ""))] }
 }
 

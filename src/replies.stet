@@ -1,9 +1,12 @@
-// What players are sent. It's all made from a `View`, which has nothing that they mustn't know.
+// What players are sent. It's made only from values that have nothing they mustn't know.
 import json { Json }
 import ./drawing
 import ./duel { Terms, View }
+import ./expedition { Entry }
+import ./race { Standing }
+import ./story { step_reply, StepReply }
 
-pub type Status = waiting_for_your_maze | waiting_for_rival | ready
+pub type Status = waiting_for_your_maze | waiting_for_rival | racing
 
 pub data DuelReply is Json {
   id: Text,
@@ -11,6 +14,7 @@ pub data DuelReply is Json {
   terms: Terms,
   invitation: Text?,
   rival: Text?,
+  race: Standing?,
   your_maze: List<Text>?,
 }
 
@@ -18,7 +22,7 @@ pub data DuelsReply is Json { duels: List<DuelReply>, next: Text? }
 
 fn status_of(view: View) -> Status {
   if view.own_plan is none { return :waiting_for_your_maze }
-  if view.is_rival_ready { :ready } else { :waiting_for_rival }
+  if view.standing is none { :waiting_for_rival } else { :racing }
 }
 
 pub fn duel_reply(id: Str, view: View) -> DuelReply {
@@ -28,6 +32,14 @@ pub fn duel_reply(id: Str, view: View) -> DuelReply {
     terms: view.terms,
     invitation: view.invitation,
     rival: view.rival_name,
+    race: view.standing,
     your_maze: view.own_plan.map(plan => drawing.draw(plan)),
   }
+}
+
+pub data WalkReply is Json { steps: List<StepReply>, race: Standing }
+
+pub fn walk_reply(entries: [Entry], view: View) -> WalkReply {
+  race = view.standing else panic("steps are only taken in a race")
+  WalkReply { steps: entries.map(entry => step_reply(entry)), race }
 }

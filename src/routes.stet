@@ -6,9 +6,11 @@ import server/verbs { Verbs }
 import ./access
 import ./drawing
 import ./duel { Terms }
+import ./expedition { Entry }
+import ./grid { Direction }
 import ./layout { Layout }
 import ./maze { Maze }
-import ./replies { duel_reply, DuelReply, DuelsReply }
+import ./replies { duel_reply, DuelReply, DuelsReply, walk_reply }
 import ./state { database }
 
 pub fn add_routes(edit router: http.Router<Text>) {
@@ -17,6 +19,7 @@ pub fn add_routes(edit router: http.Router<Text>) {
   router.read("GET /duels", list_duels)
   router.read("GET /duels/:id", show_duel)
   router.write("PUT /duels/:id/maze", submit_maze)
+  router.write("POST /duels/:id/steps", take_steps)
 }
 
 fn start_duel(caller: SignedIn<Text>, request: Request, terms: Terms) -> Response {
@@ -41,10 +44,11 @@ data Wanted is http.Query { from: Text = "", limit: PageSize = 20 }
 
 // The newest duel comes first.
 fn list_duels(caller: SignedIn<Text>, request: Request, wanted: Wanted) -> DuelsReply {
+  now = Clock.now()
   database.read(request, state => {
     rows = state.duels.all_with_key(it => it.player, caller.id).reversed()
     page = rows.page(wanted.from, wanted.limit, (id, stored) => {
-      duel_reply(id, try access.view_of(caller, stored))
+      duel_reply(id, try access.view_of(caller, stored, now))
     })
 
     DuelsReply { duels: page.items, next: page.next }
@@ -52,17 +56,34 @@ fn list_duels(caller: SignedIn<Text>, request: Request, wanted: Wanted) -> Duels
 }
 
 fn show_duel(caller: SignedIn<Text>, request: Request, id: Str) -> DuelReply {
-  database.read(request, state => duel_reply(id, access.view_duel(state, caller, id)))
+  now = Clock.now()
+  database.read(request, state => duel_reply(id, access.view_duel(state, caller, id, now)))
 }
 
 data Drawing is Json { drawing: List<Text> }
 
 fn submit_maze(caller: SignedIn<Text>, request: Request, id: Str, sent: Drawing) -> Response {
   // The maze is checked first, so that other writes needn't wait for that. Terms never change.
-  terms = database.read(request, state => access.view_duel(state, caller, id).terms)
+  terms = show_duel(caller, request, id).terms
   maze = Maze(Layout(drawing.read_plan(sent.drawing, terms.width, terms.height)))
   database.write(request, caller, (state, tx) => {
-    view = access.change_duel(edit state, tx, id, (duel, side) => duel.submit(side, maze))
+    view = access.change_duel(edit state, tx, id, (duel, side) => duel.submit(side, maze, tx.now))
     http.json_of(200, duel_reply(id, view))
+  })
+}
+
+type Steps = List<Direction> where 1 <= it.size <= 100
+data Walk is Json { steps: Steps }
+
+fn take_steps(caller: SignedIn<Text>, request: Request, id: Str, sent: Walk) -> Response {
+  database.write(request, caller, (state, tx) => {
+    var entries = List<Entry>()
+    view = access.change_duel(
+      edit state,
+      tx,
+      id,
+      (duel, side) => entries = duel.walk(side, sent.steps, tx.now),
+    )
+    http.json_of(200, walk_reply(entries, view))
   })
 }
