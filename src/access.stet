@@ -5,6 +5,7 @@ import server/http { SignedIn }
 import server/private_rows { Private }
 import server/saved_state { Tx }
 import ./duel { Duel, Player, Terms, View }
+import ./race { Findings }
 import ./sides { Side }
 import ./state { State }
 
@@ -60,4 +61,9 @@ pub fn view_of(caller: SignedIn<Text>, stored: Private<Duel>, now: Moment) -> Vi
 // Someone else's duel gets 404, as if it didn't exist.
 pub fn view_duel(state: State, caller: SignedIn<Text>, id: Str, now: Moment) -> View {
   error.found(view_of(caller, error.found(state.duels.get(id)), now))
+}
+
+pub fn findings(state: State, caller: SignedIn<Text>, id: Str) -> Findings {
+  duel = open(error.found(state.duels.get(id)))
+  duel.findings(error.found(duel.side_of(caller.id)))
 }

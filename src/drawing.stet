@@ -12,6 +12,7 @@ import ./plan { Plan, Square, Tile, TrapdoorNumber }
 pub table Edge | across: Str | down: Str {
   wall         | "---"       | "|"
   open         | "   "       | " "
+  unknown      | "..."       | ":"
 }
 
 // Draws a grid from each square's three characters, and from the edges to its west and north.

@@ -1,5 +1,5 @@
 // One duel: who plays, on what terms, and how far it has got. Its mazes are private to this module,
-// and a player learns of them only through `Duel.view`.
+// and a player learns of them only through `Duel.view` and by walking.
 import error
 import json { Json }
 import server/store
@@ -7,7 +7,7 @@ import ./expedition { Entry }
 import ./grid { Direction, Length }
 import ./maze { Maze }
 import ./plan { Plan }
-import ./race { Entrant, Race, Standing, StepsPerDay }
+import ./race { Entrant, Findings, Race, Standing, StepsPerDay }
 import ./sides { Pair, Side }
 
 pub type DailySteps = Int where 1 <= it <= 50
@@ -102,7 +102,12 @@ pub fn Duel.walk(edit self, side: Side, steps: [Direction], now: Moment) -> List
   race.walk(side, steps, now)
 }
 
-// All that one player may know of a duel. They have a `standing` once the race has begun.
+pub fn Duel.findings(self, side: Side) -> Findings {
+  race = @race() else fail not_begun()
+  race.findings(side)
+}
+
+// All else that one player may know of a duel. They have a `standing` once the race has begun.
 pub data View {
   terms: Terms,
   invitation: Text?,

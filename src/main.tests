@@ -173,6 +173,23 @@ test "each explores the other's maze, once both are in" with scenarios {
   })
 }
 
+test "each has their own notebook, with the journal of their steps" with scenarios {
+  with_server(() => {
+    (ann, bo) = (sign_up("ann"), sign_up("bo"))
+    expect ann.get("{pair_up(ann, bo, small_terms)}/notebook").text_at("error") == "not_begun"
+    duel = start_race(ann, bo)
+    told = walk(ann, duel, "nww")
+
+    anns = ann.get("{duel}/notebook")
+    expect anns.json_at("journal") == told.json_at("steps")
+      and anns.json_at("has_treasure") == "true"
+    expect anns.int_at("fragments.size") == 1 and anns.contains("@T")
+    bos = bo.get("{duel}/notebook")
+    expect bos.int_at("journal.size") == 0 and bos.int_at("fragments.0.squares.size") == 1
+    expect sign_up("cy").get("{duel}/notebook").status() == 404
+  })
+}
+
 test "steps that are sent at once never overdraw the day, or undo the rival's" with scenarios {
   with_server(() => {
     players = [sign_up("ann"), sign_up("bo")]

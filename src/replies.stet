@@ -3,7 +3,8 @@ import json { Json }
 import ./drawing
 import ./duel { Terms, View }
 import ./expedition { Entry }
-import ./race { Standing }
+import ./race { Findings, Standing }
+import ./sketch { fragment_replies, FragmentReply }
 import ./story { step_reply, StepReply }
 
 pub type Status = waiting_for_your_maze | waiting_for_rival | racing
@@ -42,4 +43,18 @@ pub data WalkReply is Json { steps: List<StepReply>, race: Standing }
 pub fn walk_reply(entries: [Entry], view: View) -> WalkReply {
   race = view.standing else panic("steps are only taken in a race")
   WalkReply { steps: entries.map(entry => step_reply(entry)), race }
+}
+
+pub data NotebookReply is Json {
+  has_treasure: Bool,
+  fragments: List<FragmentReply>,
+  journal: List<StepReply>,
+}
+
+pub fn notebook_reply(findings: Findings) -> NotebookReply {
+  NotebookReply {
+    has_treasure: findings.has_treasure,
+    fragments: fragment_replies(findings.notebook),
+    journal: findings.journal.map(entry => step_reply(entry)),
+  }
 }

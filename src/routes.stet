@@ -10,7 +10,7 @@ import ./expedition { Entry }
 import ./grid { Direction }
 import ./layout { Layout }
 import ./maze { Maze }
-import ./replies { duel_reply, DuelReply, DuelsReply, walk_reply }
+import ./replies { duel_reply, DuelReply, DuelsReply, notebook_reply, NotebookReply, walk_reply }
 import ./state { database }
 
 pub fn add_routes(edit router: http.Router<Text>) {
@@ -20,6 +20,7 @@ pub fn add_routes(edit router: http.Router<Text>) {
   router.read("GET /duels/:id", show_duel)
   router.write("PUT /duels/:id/maze", submit_maze)
   router.write("POST /duels/:id/steps", take_steps)
+  router.read("GET /duels/:id/notebook", show_notebook)
 }
 
 fn start_duel(caller: SignedIn<Text>, request: Request, terms: Terms) -> Response {
@@ -86,4 +87,8 @@ fn take_steps(caller: SignedIn<Text>, request: Request, id: Str, sent: Walk) -> 
     )
     http.json_of(200, walk_reply(entries, view))
   })
+}
+
+fn show_notebook(caller: SignedIn<Text>, request: Request, id: Str) -> NotebookReply {
+  database.read(request, state => notebook_reply(access.findings(state, caller, id)))
 }

@@ -1,0 +1,72 @@
+import random
+import ./drawing
+import ./expedition { Expedition }
+import ./grid { Spot }
+import ./samples { layout_of, random_maze, river_cave, steps_of }
+
+// Starts just south of the treasure.
+fn explore_cave(letters: Str) -> List<FragmentReply> {
+  var expedition = Expedition(layout_of(river_cave), Spot { column: 0, row: 1 })
+  for direction in steps_of(letters) { expedition.step(direction) }
+  fragment_replies(expedition.notebook)
+}
+
+test "a new notebook has one square, and nothing about its sides" {
+  expect explore_cave("").map(it => it.sketch) == [["+...+", ":@  :", "+...+"]]
+}
+
+test "a stream splits the map, and the treasure joins it again" {
+  apart = explore_cave("wnes")
+  expect apart.map(it => it.number) == [1, 2] and apart[0].you_are_at is none
+  expect apart[0].sketch == ["+...+...+", ": T   > :", "+   +...+", "|   : ? :", "+...+...+"]
+  expect apart[1].sketch == ["+...+", ": W :", "+   +", ":@  :", "+...+"]
+  expect json.encode(apart[0].squares[2])
+    == `{"at":{"east":1,"south":-1},"ground":"stream","current":"east","walls":[],"openings":[]}`
+
+  joined = explore_cave("wneswnwn")
+  expect joined.size == 1 and joined[0].you_are_at == Offset { south: -1 }
+  expect joined[0].sketch == [
+    "+...+...+...+",
+    ":@T   > : ? :",
+    "+   +...+...+",
+    "|       : W :",
+    "+...+   +   +",
+    ": ? :       :",
+    "+...+...+...+",
+  ]
+}
+
+// Whether the sketch matches the drawing at this character and line, wherever it isn't unknown.
+fn fits_at(sketch: [Text], drawn: [Text], left: Int, top: Int) -> Bool {
+  for line, text in sketch {
+    for at, shown in text.bytes {
+      real = drawn.get(top + line)?.get(left + at) else return false
+      is_right = match shown {
+        '?' | '.' | ':' | '@' => true
+        'O' => real.is_digit()
+        else => shown == real
+      }
+
+      if not is_right { return false }
+    }
+  }
+
+  true
+}
+
+test "every sketch is a piece of the builder's drawing" (seed: u64) {
+  var rng = random.new(seed)
+  layout = random_maze(edit rng).layout
+  start = layout.plan.squares.keys().first_where(spot => layout.plan.is_dry(spot))
+    else panic("no dry land")
+  var expedition = Expedition(layout, start)
+  for _ in 0..rng.below(200) { expedition.step(Direction.all[rng.below(4)]) }
+
+  drawn = drawing.draw(layout.plan)
+  for fragment in fragment_replies(expedition.notebook) {
+    expect layout.plan.squares.keys()
+      .any(it => fits_at(fragment.sketch, drawn, 4 * it.column, 2 * it.row))
+    marks = expedition.notebook.fragments[fragment.number - 1]
+    expect fragment.squares.sum(it => 1 + it.walls.size + it.openings.size) == marks.size
+  }
+}
