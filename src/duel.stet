@@ -7,13 +7,19 @@ import ./expedition { Entry }
 import ./grid { Direction, Length }
 import ./maze { Maze }
 import ./plan { Plan }
-import ./race { Entrant, Findings, Race, Standing, StepsPerDay }
+import ./race { Entrant, Findings, Gift, Race, Standing, StepsPerDay }
 import ./sides { Pair, Side }
 
 pub type DailySteps = Int where 1 <= it <= 50
+pub type ExtraSteps = Int where 0 <= it <= 50
 
 // What the host proposes. Both mazes have this size.
-pub data Terms is Json { width: Length = 4, height: Length = 4, steps_per_day: DailySteps = 5 }
+pub data Terms is Json {
+  width: Length = 4,
+  height: Length = 4,
+  steps_per_day: DailySteps = 5,
+  guest_extra_steps_per_day: ExtraSteps = 0,
+}
 
 pub data Player { id: Text, name: Text }
 
@@ -70,9 +76,9 @@ pub fn Duel.submit(edit self, side: Side, maze: Maze, now: Moment) {
   var mazes = copy earlier
   mazes.of(side) = maze
   @stage = if mazes.host is some(by_host) and mazes.guest is some(by_guest) {
-    :racing(
-      Race(drop_into(by_guest, @terms.steps_per_day), drop_into(by_host, @terms.steps_per_day), now)
-    )
+    host = drop_into(by_guest, @terms.steps_per_day)
+    guest = drop_into(by_host, @terms.steps_per_day + @terms.guest_extra_steps_per_day)
+    :racing(Race(host, guest, now))
   } else {
     :building(mazes)
   }
@@ -100,6 +106,11 @@ fn Duel.race(self) -> edit Race? {
 pub fn Duel.walk(edit self, side: Side, steps: [Direction], now: Moment) -> List<Entry> {
   edit race = @race() else fail not_begun()
   race.walk(side, steps, now)
+}
+
+pub fn Duel.give(edit self, giver: Side, gift: Gift) {
+  edit race = @race() else fail not_begun()
+  race.give(giver, gift)
 }
 
 pub fn Duel.findings(self, side: Side) -> Findings {

@@ -56,7 +56,8 @@ test "a duel is started once for each idempotency key, even across a crash" with
     ann = sign_up("ann").with_header("idempotency-key", "k")
     first = ann.post("/duels", `{"width":3}`)
     expect first.status() == 201
-    expect first.json_at("terms") == `{"width":3,"height":4,"steps_per_day":5}`
+    expect first.json_at("terms")
+      == `{"width":3,"height":4,"steps_per_day":5,"guest_extra_steps_per_day":0}`
 
     kill()
     start([])
@@ -190,6 +191,27 @@ test "each has their own notebook, with the journal of their steps" with scenari
   })
 }
 
+test "the child can have extra steps each day, and be given more" with scenarios {
+  with_server(() => {
+    (parent, child) = (sign_up("parent"), sign_up("child"))
+    duel = start_race(
+      parent,
+      child,
+      `{"width":3,"height":2,"steps_per_day":2,"guest_extra_steps_per_day":1}`,
+    )
+    expect parent.post("{duel}/gifts", `{"steps":3}`).int_at("race.steps_left") == 2
+    for gift in [`{"steps":0}`, `{"steps":-1}`, `{"steps":51}`] {
+      expect parent.post("{duel}/gifts", gift).status() == 400
+    }
+
+    expect child.get(duel).int_at("race.steps_left") == 6
+
+    wait(day)
+    expect parent.get(duel).int_at("race.steps_left") == 4
+    expect child.get(duel).int_at("race.steps_left") == 9
+  })
+}
+
 test "steps that are sent at once never overdraw the day, or undo the rival's" with scenarios {
   with_server(() => {
     players = [sign_up("ann"), sign_up("bo")]
@@ -252,6 +274,7 @@ test "nobody else can tell that Ann has a duel, without its invitation" with sce
       duel = "/duels/{started.text_at("id")}"
       _ = submit(bo, duel, plain_room())
       _ = walk(bo, duel, "n")
+      _ = bo.post("{duel}/gifts", `{"steps":1}`)
     },
     except: ["POST /invitations/accept"],
   )
@@ -261,7 +284,9 @@ test "nobody else can tell that Ann has a duel, without its invitation" with sce
 fn set_up_customer(name: Str) -> Customer {
   (parent, child, spare) = (sign_up(name), sign_up("little{name}"), log_in(name))
   _ = submit(parent, pair_up(parent, child, small_terms), open_room("1   >   X", "T   W   1"))
-  _ = walk(child, start_race(parent, child), "nww")
+  race = start_race(parent, child)
+  _ = walk(child, race, "nww")
+  _ = parent.post("{race}/gifts", `{"steps":3}`)
   Customer { people: [parent, child], leavers: [(spare, spare.new_request("POST", "/logout", ""))] }
 }
 

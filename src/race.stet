@@ -15,12 +15,16 @@ pub type StepsPerDay = Int where 1 <= it <= 100
 // A quota on what one explorer can store.
 pub const max_steps = 5_000
 
+pub type Gift = Int where 1 <= it <= 50
+type GiftedSteps = Int where 0 <= it <= max_steps
+
 // `maze` is the one that they explore. Their position and notebook are worked out from their steps
 // each time, so that what's proved of an Expedition holds for whatever has been saved.
 data Explorer {
   maze: Maze,
   start: Spot,
   steps_per_day: StepsPerDay,
+  gifted_steps: GiftedSteps = 0,
   steps: List<Direction> = [],
   escaped_on: Day? = none,
 }
@@ -34,7 +38,7 @@ pub Race is store.Row
 pub Race is Equal
 
 spec fn is_within_allowance(explorer: Explorer, day: Day) -> Bool {
-  explorer.steps.size <= day * explorer.steps_per_day
+  explorer.steps.size <= day * explorer.steps_per_day + explorer.gifted_steps
 }
 
 pub data Entrant { maze: Maze, start: Spot, steps_per_day: StepsPerDay }
@@ -65,7 +69,9 @@ fn Race.day_at(self, now: Moment) -> Day {
 }
 
 // Steps that weren't used on earlier days are still there.
-fn Explorer.steps_left(self, today: Day) -> Int { today * @steps_per_day - @steps.size }
+fn Explorer.steps_left(self, today: Day) -> Int {
+  today * @steps_per_day + @gifted_steps - @steps.size
+}
 
 // Takes these steps, or none if there aren't enough left. Any that follow an escape are dropped.
 pub fn Race.walk(edit self, side: Side, steps: [Direction], now: Moment) -> List<Entry> {
@@ -101,6 +107,23 @@ fn Explorer.check_may_take(self, count: Size, today: Day) {
   }
 }
 
+// Gives extra steps to the giver's rival. They cost the giver nothing.
+pub fn Race.give(edit self, giver: Side, gift: Gift) {
+  claim identical(@explorers.of(giver), (old @explorers).of(giver))
+  claim @explorers.of(giver.rival()).gifted_steps
+    == (old @explorers).of(giver.rival()).gifted_steps + if succeeds { gift } else { 0 }
+
+  var rival = copy @explorers.of(giver.rival())
+  if rival.escaped_on is not none {
+    fail error.conflict("Your rival is already out.", code: "escaped")
+  }
+
+  rival.gifted_steps = GiftedSteps.of(rival.gifted_steps + gift)
+    else fail error.conflict("Gifts can add up to {max_steps} steps.", code: "too_many_gifts")
+
+  @explorers.of(giver.rival()) = rival
+}
+
 // `escaped` means that the rival has the rest of today in which to draw.
 pub type Outcome = exploring | escaped | won | drawn | lost
 
@@ -133,6 +156,7 @@ pub data Standing {
   next_day_at: Moment,
   steps_taken: Size,
   steps_left: Int,
+  gifted_steps: Size,
   escaped_on: Day?,
   rival_steps_taken: Size,
   rival_escaped_on: Day?,
@@ -146,6 +170,7 @@ pub fn Race.standing(self, side: Side, now: Moment) -> Standing {
     next_day_at: @began + 24h * today,
     steps_taken: own.steps.size,
     steps_left: own.steps_left(today),
+    gifted_steps: own.gifted_steps,
     escaped_on: own.escaped_on,
     rival_steps_taken: rival.steps.size,
     rival_escaped_on: rival.escaped_on,

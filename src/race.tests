@@ -64,3 +64,19 @@ test "a journal fills up" {
   expect race.send(:host, "w".repeat(4_999), 100) == "4999"
   expect race.send(:host, "ww", 100) == "journal_full" and race.send(:host, "w", 100) == "1"
 }
+
+test "a gift goes to the rival, and is spent once" {
+  var race = new_race(2)
+  race.give(:host, 3)
+  expect race.standing(:host, on_day(1)).steps_left == 2
+  expect race.send(:guest, "wwwww", 1) == "5" and race.send(:guest, "w", 1) == "too_many_steps"
+  expect race.standing(:guest, on_day(2)).steps_left == 2
+}
+
+test "a gift is refused once it could be of no use" {
+  var race = new_race(5)
+  for _ in 0..100 { race.give(:host, 50) }
+  expect race.give(:host, 1) fails error.Error { status: 409, .. }
+  expect race.send(:host, "nese", 1) == "4"
+  expect race.give(:guest, 1) fails error.Error { status: 409, .. }
+}

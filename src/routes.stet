@@ -10,6 +10,7 @@ import ./expedition { Entry }
 import ./grid { Direction }
 import ./layout { Layout }
 import ./maze { Maze }
+import ./race { Gift }
 import ./replies { duel_reply, DuelReply, DuelsReply, notebook_reply, NotebookReply, walk_reply }
 import ./state { database }
 
@@ -21,6 +22,7 @@ pub fn add_routes(edit router: http.Router<Text>) {
   router.write("PUT /duels/:id/maze", submit_maze)
   router.write("POST /duels/:id/steps", take_steps)
   router.read("GET /duels/:id/notebook", show_notebook)
+  router.write("POST /duels/:id/gifts", give_steps)
 }
 
 fn start_duel(caller: SignedIn<Text>, request: Request, terms: Terms) -> Response {
@@ -91,4 +93,13 @@ fn take_steps(caller: SignedIn<Text>, request: Request, id: Str, sent: Walk) -> 
 
 fn show_notebook(caller: SignedIn<Text>, request: Request, id: Str) -> NotebookReply {
   database.read(request, state => notebook_reply(access.findings(state, caller, id)))
+}
+
+data NewGift is Json { steps: Gift }
+
+fn give_steps(caller: SignedIn<Text>, request: Request, id: Str, gift: NewGift) -> Response {
+  database.write(request, caller, (state, tx) => {
+    view = access.change_duel(edit state, tx, id, (duel, side) => duel.give(side, gift.steps))
+    http.json_of(200, duel_reply(id, view))
+  })
 }
