@@ -33,7 +33,7 @@ pub fn accept_invitation(edit state: State, tx: Tx, code: Str) -> (Text, View) {
   (id, stored) = error.found(state.duels.find(it => it.invitation, code))
   var duel = open(stored)
   duel.seat_guest(player_for(tx))
-  state.duels.put(id, Private(id, duel))
+  state.save_duel(id, duel)
   (id, duel.view(:guest, tx.now))
 }
 
@@ -48,8 +48,16 @@ pub fn change_duel<E>(
   var duel = open(error.found(state.duels.get(id)))
   side = error.found(duel.side_of(tx.user_id))
   change(edit duel, side)
-  state.duels.put(id, Private(id, duel))
+  state.save_duel(id, duel)
   duel.view(side, tx.now)
+}
+
+// Takes a removed member out of all their duels. The library calls it as that member.
+pub fn remove_member(edit state: State, edit tx: Tx, _member_id: Str) {
+  State { duels: _ } = state  // A new table won't compile until it's listed here.
+  for id in state.duels.all_with_key(it => it.player, tx.user_id).keys() {
+    _ = change_duel(edit state, tx, id, (duel, side) => duel.leave(side))
+  }
 }
 
 // Returns none unless the caller plays in this duel.

@@ -57,6 +57,15 @@ pub fn Duel.seat_guest(edit self, guest: Player) {
   @invitation = none
 }
 
+// Empties this side's seat. A race goes on for the rival, but one that hasn't begun never will.
+pub fn Duel.leave(edit self, side: Side) {
+  @seats.of(side) = none
+  @invitation = none
+  if edit @stage is :building(mazes) { mazes.of(side) = none }
+}
+
+pub fn Duel.is_deserted(self) -> Bool { @seats.host is none and @seats.guest is none }
+
 // Returns none if this member doesn't play in the duel.
 pub fn Duel.side_of(self, member_id: Str) -> Side? {
   claim if result is some(side) { @seats.of(side) is some(player) and player.id == member_id }

@@ -212,6 +212,42 @@ test "the child can have extra steps each day, and be given more" with scenarios
   })
 }
 
+test "a race goes on for the player who stays" with scenarios {
+  with_server(() => {
+    (ann, bo) = (sign_up("ann"), sign_up("bo"))
+    duel = start_race(ann, bo)
+    expect ann.delete(duel).status() == 204
+    expect ann.get(duel).status() == 404 and walk(ann, duel, "n").status() == 404
+    wait(day)
+    expect walk(bo, duel, "nwwsee").text_at("race.outcome") == "escaped"
+  })
+}
+
+test "leaving before the race abandons it, and ends the invitation" with scenarios {
+  with_server(() => {
+    (ann, bo) = (sign_up("ann"), sign_up("bo"))
+    duel = pair_up(ann, bo, small_terms)
+    _ = submit(bo, duel, plain_room())
+    expect bo.delete(duel).status() == 204
+    expect submit(ann, duel, plain_room()).text_at("status") == "abandoned"
+
+    started = ann.post("/duels", `{}`)
+    expect ann.delete("/duels/{started.text_at("id")}").status() == 204
+    expect accept(bo, started.text_at("invitation")).status() == 404
+  })
+}
+
+test "deleting an account takes its name out of the rival's duel" with scenarios {
+  with_server(() => {
+    (annika, bo) = (sign_up("annika"), sign_up("bo"))
+    duel = start_race(annika, bo)
+    expect bo.get(duel).contains("annika")
+    expect annika.delete("/me").status() == 204
+    expect scenarios.becomes_true(5m, () => not bo.get(duel).contains("annika"))
+    expect walk(bo, duel, "n").status() == 200
+  })
+}
+
 test "steps that are sent at once never overdraw the day, or undo the rival's" with scenarios {
   with_server(() => {
     players = [sign_up("ann"), sign_up("bo")]

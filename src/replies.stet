@@ -7,7 +7,7 @@ import ./race { Findings, Standing }
 import ./sketch { fragment_replies, FragmentReply }
 import ./story { step_reply, StepReply }
 
-pub type Status = waiting_for_your_maze | waiting_for_rival | racing
+pub type Status = waiting_for_your_maze | waiting_for_rival | racing | abandoned
 
 pub data DuelReply is Json {
   id: Text,
@@ -22,8 +22,9 @@ pub data DuelReply is Json {
 pub data DuelsReply is Json { duels: List<DuelReply>, next: Text? }
 
 fn status_of(view: View) -> Status {
-  if view.own_plan is none { return :waiting_for_your_maze }
-  if view.standing is none { :waiting_for_rival } else { :racing }
+  if view.standing is not none { return :racing }
+  if view.rival_name is none and view.invitation is none { return :abandoned }
+  if view.own_plan is none { :waiting_for_your_maze } else { :waiting_for_rival }
 }
 
 pub fn duel_reply(id: Str, view: View) -> DuelReply {

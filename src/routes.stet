@@ -19,6 +19,7 @@ pub fn add_routes(edit router: http.Router<Text>) {
   router.write("POST /invitations/accept", accept_invitation)
   router.read("GET /duels", list_duels)
   router.read("GET /duels/:id", show_duel)
+  router.write("DELETE /duels/:id", leave_duel)
   router.write("PUT /duels/:id/maze", submit_maze)
   router.write("POST /duels/:id/steps", take_steps)
   router.read("GET /duels/:id/notebook", show_notebook)
@@ -61,6 +62,13 @@ fn list_duels(caller: SignedIn<Text>, request: Request, wanted: Wanted) -> Duels
 fn show_duel(caller: SignedIn<Text>, request: Request, id: Str) -> DuelReply {
   now = Clock.now()
   database.read(request, state => duel_reply(id, access.view_duel(state, caller, id, now)))
+}
+
+fn leave_duel(caller: SignedIn<Text>, request: Request, id: Str) -> Response {
+  database.write(request, caller, (state, tx) => {
+    _ = access.change_duel(edit state, tx, id, (duel, side) => duel.leave(side))
+    http.empty(204)
+  })
 }
 
 data Drawing is Json { drawing: List<Text> }

@@ -30,10 +30,9 @@ pub State is store.Tables
 
 pub const database = saved_state.Database<State>.new()
 
-// Deletes a removed member's duels. The library calls it as that member.
-pub fn State.remove_member(edit self, edit tx: Tx, _member_id: Str) {
-  State { duels: _ } = self  // A new table won't compile until it's listed here.
-  for id in @duels.all_with_key(it => it.player, tx.user_id).keys() { @duels.remove(id) }
+// Nobody could see a duel that both players have left, so it isn't kept.
+pub fn State.save_duel(edit self, id: Str, duel: Duel) {
+  if duel.is_deserted() { @duels.remove(id) } else { @duels.put(id, Private(id, duel)) }
 }
 
 // A member joins a duel by starting it, or by using up its invitation.

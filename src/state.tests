@@ -41,10 +41,3 @@ test "a member has at most 200 duels" {
   expect is_allowed("ann", state => for i in 1..200 { add_duel(edit state, "{i}", "ann") })
   expect not is_allowed("ann", state => for i in 1..201 { add_duel(edit state, "{i}", "ann") })
 }
-
-test "a removed member's duels are deleted, and nobody else's are" {
-  var state = State {}, tx = saved_state.fake_tx("ann", Moment.epoch())
-  for host in ["ann", "bo"] { add_duel(edit state, "{host}'s", host) }
-  state.remove_member(edit tx, "ann")
-  expect state.duels.all().keys() == ["bo's"]
-}
