@@ -122,6 +122,13 @@ pub fn Duel.give(edit self, giver: Side, gift: Gift) {
   race.give(giver, gift)
 }
 
+// Whether the terms are still those of `earlier`, and any race there has only gone forward.
+pub fn Duel.follows(self, earlier: Duel, actor: Side) -> Bool {
+  if @terms != earlier.terms { return false }
+  race_before = earlier.race() else return true
+  @race() is some(race) and race.follows(race_before, actor)
+}
+
 pub fn Duel.findings(self, side: Side) -> Findings {
   race = @race() else fail not_begun()
   race.findings(side)

@@ -2,8 +2,11 @@
 // state.stet has the data, and access.stet says who may do what.
 //
 // What must never happen, and what stops it:
+// - An explorer gets stuck. A race takes only a Maze, whose claims rule that out.
+// - A notebook shows what wasn't felt, or guesses at a join. An Expedition's claims rule that out.
+// - Someone takes steps that they weren't given. A Race's claim rules that out.
 // - An outsider sees a duel. Only access.stet can open one, by the claim below.
-// - An outsider changes a duel. `State.rules` refuses that, whichever route tries.
+// - An outsider changes a duel, or a player rewrites one. `State.rules` refuses both.
 
 import cores
 import settings

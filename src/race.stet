@@ -124,6 +124,18 @@ pub fn Race.give(edit self, giver: Side, gift: Gift) {
   @explorers.of(giver.rival()) = rival
 }
 
+// Whether `actor` could have brought the race here from `earlier`, by walking and by giving steps.
+pub fn Race.follows(self, earlier: Race, actor: Side) -> Bool {
+  (own, own_before) = (@explorers.of(actor), earlier.explorers.of(actor))
+  (rival, rival_before) = (@explorers.of(actor.rival()), earlier.explorers.of(actor.rival()))
+  only_walked = own == Explorer { ..own_before, steps: own.steps, escaped_on: own.escaped_on }
+    and own.steps.first_items(own_before.steps.size) == own_before.steps
+    and (own_before.escaped_on is none or own == own_before)
+  only_gave = rival == Explorer { ..rival_before, gifted_steps: rival.gifted_steps }
+    and rival.gifted_steps >= rival_before.gifted_steps
+  @began == earlier.began and @latest_day >= earlier.latest_day and only_walked and only_gave
+}
+
 // `escaped` means that the rival has the rest of today in which to draw.
 pub type Outcome = exploring | escaped | won | drawn | lost
 

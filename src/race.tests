@@ -80,3 +80,38 @@ test "a gift is refused once it could be of no use" {
   expect race.send(:host, "nese", 1) == "4"
   expect race.give(:guest, 1) fails error.Error { status: 409, .. }
 }
+
+test "a race follows from an earlier one only by its player's own steps and gifts" {
+  var before = new_race(5)
+  _ = before.send(:host, "ww", 2)
+  before.give(:host, 1)
+
+  var after = copy before
+  _ = after.send(:host, "nese", 3)
+  expect after.follows(before, :host) and not after.follows(before, :guest)
+  expect not before.follows(after, :host)
+
+  after = copy before
+  after.give(:host, 1)
+  expect after.follows(before, :host) and not after.follows(before, :guest)
+  expect not before.follows(after, :host)
+}
+
+test "a race that has been rewritten doesn't follow" {
+  var before = new_race(5)
+  _ = before.send(:host, "w", 2)
+  _ = before.send(:guest, "nese", 2)
+
+  var after = copy before
+  side = each(Side.all)
+  match each(0..6) {
+    0 => after.explorers.of(side).maze = maze_of(samples.open_room("T        ", "        X"))
+    1 => after.explorers.of(side).start = Spot { column: 1, row: 1 }
+    2 => after.explorers.of(side).steps[0] = :south
+    3 => after.explorers.guest.escaped_on = 1
+    4 => after.began -= 24h
+    else => after.latest_day = 1
+  }
+
+  expect not after.follows(before, each(Side.all))
+}

@@ -46,6 +46,15 @@ fn may_change(member_id: Str, before: Duel?, after: Duel?) -> Bool {
     and now.side_of(member_id) is some(:guest)
 }
 
+// A player can't undo or rewrite a race, or take it away from their rival.
+fn is_fair_play(member_id: Str, before: Duel?, after: Duel?) -> Bool {
+  was = before else return true
+  side = was.side_of(member_id) else Side.guest  // Only a guest comes from outside.
+  rival = was.seats.of(side.rival())
+  now = after else return rival is none
+  now.seats.of(side.rival()) == rival and now.follows(was, side)
+}
+
 const max_duels = 200
 
 pub State is saved_state.Stored {
@@ -61,6 +70,13 @@ pub State is saved_state.Stored {
     })
 
     tx.guard_rule("only its players can change a duel", only_players)
+
+    fair_play = duels.all_changes(before.duels, (id, old_row, new_row) => {
+      reader = private_rows.read_as(id)
+      is_fair_play(tx.user_id, old_row?.read(reader), new_row?.read(reader))
+    })
+
+    tx.guard_rule("a duel only goes forward", fair_play)
 
     tx.guard_rule(
       "a member has at most 200 duels",

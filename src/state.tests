@@ -1,6 +1,7 @@
 // These tests break each rule in `State.rules` on purpose. The routes never do, so nothing else
 // would notice if a rule were weakened or removed.
 import ./duel { Player, Terms }
+import ./samples { maze_of, river_cave }
 
 fn player(name: Str) -> Player { Player { id: name, name } }
 
@@ -35,6 +36,32 @@ fn seat_guest(edit state: State, guest: Str) {
 test "a guest can take the empty seat, and nobody can take it for them" {
   expect is_allowed("bo", state => seat_guest(edit state, "bo") catch _ { panic("refused") })
   expect not is_allowed("cy", state => seat_guest(edit state, "bo") catch _ { panic("refused") })
+}
+
+// Returns whether the rules let Ann replace a duel with another, or delete it.
+fn may_ann_save(duel: Duel, replacement: Duel?) -> Bool {
+  var before = State {}, after = State {}, tx = saved_state.fake_tx("ann", Moment.epoch())
+  before.save_duel("0", duel)
+  after = copy before
+  if replacement is some(other) { after.save_duel("0", other) } else { after.duels.remove("0") }
+  saved_state.run_rules(before, after, edit tx)
+  tx.broken_rule is none
+}
+
+test "a duel only goes forward" {
+  var building = Duel(Terms { width: 4, height: 3 }, player("ann"), "code")
+  building.seat_guest(player("bo"))
+  var racing = copy building
+  for side in Side.all { racing.submit(side, maze_of(river_cave), Moment.epoch()) }
+  expect may_ann_save(building, racing) and not may_ann_save(racing, building)
+  expect not may_ann_save(racing, none)
+
+  side = each(Side.all)
+  var walked = copy racing, left = copy racing
+  _ = walked.walk(side, [:north], Moment.epoch())
+  left.leave(side)
+  expect may_ann_save(racing, walked) == (side is :host) and not may_ann_save(walked, racing)
+  expect may_ann_save(racing, left) == (side is :host)
 }
 
 test "a member has at most 200 duels" {
