@@ -1,14 +1,18 @@
-// A short check of the built server, for what a simulation can't show: real sockets and files.
-// It runs in an empty folder, with the program's path in PROGRAM and its address in URL.
+// Plays the largest duel on the built server, over real sockets and files. It runs in an empty
+// folder, with the program's path in PROGRAM and its address in URL.
 import exec
 import json { Json }
 import settings
 import unix
 import web
 
-data Login is Json { name: Text, password: Text }
 data Joined is Json { token: Text }
-data Duel is Json { id: Text }
+data Started is Json { id: Text, invitation: Text }
+data Fragment is Json { number: Int }
+data Step is Json { story: Text }
+data Notebook is Json { fragments: List<Fragment>, journal: List<Step> }
+
+const max_steps = 5_000
 
 // Starts the server, and waits until it says that it's ready.
 fn start() -> exec.Child {
@@ -19,18 +23,80 @@ fn start() -> exec.Child {
   server
 }
 
-fn main() {
+fn sign_up(name: Str) -> web.Client {
   url = settings.url("URL") else panic("URL isn't set")
-  var api = web.Client { site: web.site(url) }, server = start()
-  login = Login { name: "ann", password: "a long password" }
-  token = api.post_json<Joined>("/join", json.encode(login)).token
-  api.auth = web.bearer_from_secret(copy token, url)
-  duel = api.post_json<Duel>("/duels", `{}`)
+  var api = web.Client { site: web.site(url) }
+  login = json.object().put("name", name).put("password", "a long password").finish()
+  api.auth = web.bearer_from_secret(api.post_json<Joined>("/join", login).token, url)
+  api
+}
 
-  // The duel is really on the disk.
+// An open room of the largest size, with a stream that flows into its north-west corner.
+fn largest_maze() -> List<Text> {
+  rows = [
+    " <      ", "W       ", "B       ", "        ", "        ", "        ", "       T", "       X",
+  ]
+  outer_wall = "+" + "---+".repeat(8)
+  var lines: List<Text> = [outer_wall]
+  for at, row in rows {
+    lines.push("| {row.char_list().map(symbol => "{symbol}").join("   ")} |")
+    lines.push(if at == 7 { outer_wall } else { "+" + "   +".repeat(8) })
+  }
+
+  lines
+}
+
+// The slowest journal to replay. From any start it finds the corner, rides the stream until it has
+// thousands of fragments, and then paces between two landmarks, each of which is looked up in all.
+fn longest_walk() -> List<Text> {
+  var steps = List<Text>()
+  steps.grow_by(7, "west")
+  steps.grow_by(7, "north")
+  steps.grow_to(max_steps / 2, "east")
+  steps.push("south")
+  while steps.size < max_steps {
+    steps.push(if steps.size % 2 == 1 { "south" } else { "north" })
+  }
+
+  steps
+}
+
+fn main() {
+  var server = start()
+  (parent, child) = (sign_up("parent"), sign_up("child"))
+  started = parent.post_json<Started>("/duels", `{"width":8,"height":8}`)
+  id = started.id
+  _ = child.post_json<json.RawJson>(
+    "/invitations/accept",
+    json.object().put("invitation", started.invitation).finish(),
+  )
+
+  drawing = json.object().put("drawing", largest_maze()).finish()
+  upload = web.Request { method: "PUT", body: :bytes("application/json", drawing) }
+  _ = parent.request("/duels/{id}/maze", upload)
+  _ = child.request("/duels/{id}/maze", upload)
+  for _ in 0..max_steps / 50 {
+    _ = parent.post_json<json.RawJson>("/duels/{id}/gifts", `{"steps":50}`)
+  }
+
+  for steps in longest_walk().chunks(100) {
+    _ = child.post_json<json.RawJson>(
+      "/duels/{id}/steps",
+      json.object().put("steps", steps).finish(),
+    )
+  }
+
+  notebook = child.get_json<Notebook>("/duels/{id}/notebook")
+  if notebook.journal.size != max_steps or notebook.fragments.size < 2_400 {
+    panic("the notebook is too short")
+  }
+
+  // It's really on the disk.
   _ = exec.stop(server, :kill, 0s)
   server = start()
-  if api.get_json<Duel>("/duels/{duel.id}") != duel { panic("the duel is lost") }
+  if child.get_json<Notebook>("/duels/{id}/notebook") != notebook {
+    panic("the notebook has changed")
+  }
 
   // On Windows, :term is a kill.
   stopped = exec.stop(server, :term, 10s)
