@@ -77,6 +77,8 @@ fn Explorer.steps_left(self, today: Day) -> Int {
 pub fn Race.walk(edit self, side: Side, steps: [Direction], now: Moment) -> List<Entry> {
   claim if fails { identical(self, old self) }
   claim identical(@explorers.of(side.rival()), (old @explorers).of(side.rival()))
+  claim if succeeds { @latest_day == (old self).day_at(now) }
+  claim @explorers.of(side).gifted_steps == (old @explorers).of(side).gifted_steps
 
   today = @day_at(now)
   var explorer = copy @explorers.of(side)
