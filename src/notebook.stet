@@ -181,14 +181,6 @@ fn Notebook.join(edit self, older: Place, newer: Place) {
   }
 
   for mark in replace(edit @fragments[newer.fragment], []) {
-    invariant every truth: Truth, position: Spot {
-      if (old self).agrees(truth, position)
-          and truth.spot(older.fragment, older.at) == position
-          and truth.spot(newer.fragment, newer.at) == position {
-        @agrees(truth, position)
-      }
-    }
-
     at = Offset {
       east: mark.at.east - newer.at.east + older.at.east,
       south: mark.at.south - newer.at.south + older.at.south,
