@@ -22,3 +22,25 @@ The spec is a short brief. These are the readings that its owner is likeliest to
 5. Nobody takes more steps than the days and their rival's gifts have given them.
 6. Once a duel has begun, its mazes don't change, and no step is lost or taken back.
 7. We never both win, and whoever gets out on an earlier day never loses.
+
+## Other rules
+
+- A day is 24 hours, counted from when the second maze came in. If the clock is set back, the day
+  never goes back past that of the last step.
+- An explorer starts on a random square that isn't a stream or the treasure, and feels it at once.
+  Starting on a trapdoor, or landing on one from its twin, doesn't spring it.
+- A stream that ends on a trapdoor drops the explorer through it.
+- An explorer feels which way a stream flows where they step in, and nothing of the rest of the ride.
+- The treasure is picked up by landing on it, and its chest stays as a landmark. Without the treasure,
+  the exit is just a landmark.
+- A bump costs a step. A list of more steps than are left is refused whole, and steps that follow an
+  escape are dropped.
+- When two fragments join, the older keeps its number and its coordinates.
+- A player who has lost may go on exploring. The rival's maze is never revealed.
+- A player sees how many steps their rival has taken and when they got out, but not where they are.
+- Gifts cost the giver nothing, and can be given once the race has begun, until the rival is out.
+- An invitation works once, and lasts until its host leaves.
+- Leaving a duel, or deleting the account, doesn't end a race: the rival plays on, and still has to
+  get out to win. Before the race, it abandons the duel. A duel is deleted once both have left.
+- Quotas: 200 duels for a member, and in one duel 5,000 steps and 5,000 gifted steps for an explorer.
+  One who has taken 5,000 steps can take no more, whatever `steps_left` says.

@@ -1,3 +1,113 @@
 # Mazes in the Dark
 
-An HTTP service for a correspondence maze duel. SPEC.md describes the game.
+An HTTP service for a correspondence maze duel. Two players each draw a small maze, and are then
+dropped somewhere in the other's. They send a few steps a day, and hear only what they bump into or
+feel. The service keeps each one's map in fragments, and joins two when they share a landmark.
+Whoever brings the treasure to the exit on the earlier day wins.
+
+## Running it
+
+    stet build
+    tmp/main
+
+It listens on 127.0.0.1:8080 and saves to data/. HOST, PORT and DATA change those.
+
+## A first duel
+
+```sh
+api=127.0.0.1:8080
+field() { python3 -c "import json, sys; print(json.load(sys.stdin)['$1'])"; }
+join() { curl -s $api/join --json "{\"name\": \"$1\", \"password\": \"a long password\"}"; }
+mum="Authorization: Bearer $(join mum | field token)"
+kid="Authorization: Bearer $(join kid | field token)"
+
+code=$(curl -s $api/duels -H "$mum" \
+  --json '{"width": 4, "height": 3, "guest_extra_steps_per_day": 3}' | field invitation)
+duel=$api/duels/$(curl -s $api/invitations/accept -H "$kid" \
+  --json "{\"invitation\": \"$code\"}" | field id)
+
+# Each would draw their own, of course.
+maze='{"drawing": [
+  "+---+---+---+---+",
+  "| T   >   v | 1 |",
+  "+   +---+   +   +",
+  "|       | W |   |",
+  "+---+   +   +---+",
+  "| 1           X |",
+  "+---+---+---+---+"]}'
+curl -s -X PUT $duel/maze -H "$mum" --json "$maze"
+curl -s -X PUT $duel/maze -H "$kid" --json "$maze"
+
+curl -s $duel/gifts -H "$mum" --json '{"steps": 2}'
+curl -s $duel/steps -H "$kid" --json '{"steps": ["west", "north", "east", "south"]}'
+curl -s $duel/notebook -H "$kid" | python3 -m json.tool
+```
+
+Each step comes back with a story, such as "Splash! A stream to the east pulls you east, and you wash
+up somewhere. You hear the drip of a well."
+
+## Mazes and maps
+
+North is up. A wall is `---` or `|`, and the outer wall has no gaps.
+
+| Symbol | Square |
+|-|-|
+| `T` `X` | The treasure and the exit. A maze has one of each, and both are landmarks |
+| `B` `M` `S` `W` | A bell, a mushroom, a statue and a well: landmarks, at most one of each |
+| `^` `>` `v` `<` | A stream. It carries you along its arrows to dry land, and may not flow into a wall or in a circle |
+| `1` to `9` | A trapdoor. It drops you onto the one other trapdoor with its number |
+
+A maze is refused, with the square at fault, unless the treasure and the exit can be reached from
+every square that isn't a stream.
+
+Each stream or trapdoor that carries you off begins a new fragment of your map. In a fragment's
+sketch, `@` is you, `O` is a trapdoor, `?` is a square that you haven't felt, and dots are a side that
+you haven't tried. These are two fragments, before a landmark has joined them:
+
+    +...+...+      +...+
+    : T   > :      : W :
+    +   +...+      +   +
+    |   : ? :      :@  :
+    +...+...+      +...+
+
+## Routes
+
+| Route | Does |
+|-|-|
+| `POST /join`, `POST /login` | Take a `name` and a `password`, and return the `token` that the rest need |
+| `POST /logout`, `DELETE /me` | End the session, or delete the account. After ten minutes, that needs the `password` |
+| `POST /duels` | Starts a duel, and returns its `invitation`. It may set `width` and `height` (2 to 8, or else 4), `steps_per_day` (1 to 50, or else 5) and `guest_extra_steps_per_day` (0 to 50, or else 0) |
+| `POST /invitations/accept` | Makes you the guest of the duel that has this `invitation` |
+| `GET /duels` | Lists your duels, newest first. Pass a page's `next` as `?from=` |
+| `GET /duels/:id` | Shows its `status`, your maze, and in `race` the day, your `steps_left` and the `outcome` |
+| `PUT /duels/:id/maze` | Hands in or replaces your `drawing`. The race begins once both are in |
+| `POST /duels/:id/steps` | Takes 1 to 100 `steps`, and says what you felt |
+| `GET /duels/:id/notebook` | Shows your `fragments`, and the `journal` of your steps |
+| `POST /duels/:id/gifts` | Gives your rival 1 to 50 extra `steps` |
+| `DELETE /duels/:id` | Leaves the duel |
+
+A `status` is `waiting_for_your_maze`, `waiting_for_rival`, `racing` or `abandoned`. An `outcome` is
+`exploring`, `escaped` (your rival has the rest of the day to draw), `won`, `drawn` or `lost`. A
+refusal has an `error` code and a `message`. Send an `idempotency-key` header to make a retry safe.
+NOTES.md has the finer rules.
+
+## What's proved, and what isn't
+
+Proved:
+
+- In an accepted maze, the treasure and the exit can be reached from every dry square, and an explorer
+  is always on such a square. That walls, streams and trapdoors act as drawn, and that no fair maze is
+  refused, are only tested, against a plain model.
+- Every mark in a notebook was felt by its explorer, is true of the maze, and is in the right place in
+  its fragment. A join is right in every maze that could have felt the same. That nothing felt is left
+  out, that a shared landmark always joins, and the JSON and sketches, are only tested.
+- Nobody has taken more steps than their daily allowance and their gifts add up to, and neither
+  walking nor giving adds to your own gifts. Setting that allowance from the terms is only tested.
+- Given the days on which the players got out, the earlier one wins, the other is told that they lost,
+  and the same day is a draw. Recording those days is only tested.
+
+Checked on every write: only its players change a duel, and once its race has begun, its mazes stay
+as they are and no step is taken back.
+
+Only tested: that outsiders see nothing of a duel, that a rival's maze stays hidden, and that a crash
+or a retry neither loses an acknowledged step nor takes it twice.

@@ -1,5 +1,5 @@
-// An explorer's map, in fragments. This module never sees a maze or a true position. It's told just
-// what the explorer is told, so it has nothing else that it could show.
+// An explorer's map, in fragments. Only the claims here speak of true positions. The code is told
+// just what the explorer is told, so it has nothing else that it could show.
 import ./grid { Direction, Landmark, Shift, Spot }
 
 // What a square feels like. All trapdoors feel the same.
