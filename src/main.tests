@@ -316,6 +316,38 @@ test "nobody else can tell that Ann has a duel, without its invitation" with sce
   )
 }
 
+// A request for each route under /duels/:id, which would work for a player at the right stage.
+fn duel_requests() -> List<(Text, Text, Text)> {
+  [
+    ("GET", "/duels/:id", ""),
+    ("GET", "/duels/:id/notebook", ""),
+    ("PUT", "/duels/:id/maze", json.object().put("drawing", plain_room()).finish()),
+    ("POST", "/duels/:id/steps", `{"steps":["north"]}`),
+    ("POST", "/duels/:id/gifts", `{"steps":1}`),
+    ("DELETE", "/duels/:id", ""),
+  ]
+}
+
+test "to a stranger, or a player who has left, a duel is like one that doesn't exist"
+    with scenarios {
+  with_server(() => {
+    routes = scenarios.served_routes().filter(it => it.1.starts_with("/duels/:id"))
+    expect Set.of(routes) == Set.of(duel_requests().map(it => (it.0, it.1)))
+
+    (ann, bo, cy) = (sign_up("ann"), sign_up("bo"), sign_up("cy"))
+    (building, racing, left) =
+      (pair_up(ann, bo, small_terms), start_race(ann, bo), start_race(cy, bo))
+    expect cy.delete(left).status() == 204
+    for (method, route, body) in duel_requests() {
+      missing = cy.call(method, route.replace(":id", "0"), body)
+      for duel in [building, racing, left] {
+        refusal = cy.call(method, route.replace("/duels/:id", duel), body)
+        expect refusal.status() == 404 and refusal.body == missing.body
+      }
+    }
+  })
+}
+
 // Creates one family. The tests that use it find each route by themselves.
 fn set_up_customer(name: Str) -> Customer {
   (parent, child, spare) = (sign_up(name), sign_up("little{name}"), log_in(name))
@@ -323,6 +355,9 @@ fn set_up_customer(name: Str) -> Customer {
   race = start_race(parent, child)
   _ = walk(child, race, "nww")
   _ = parent.post("{race}/gifts", `{"steps":3}`)
+
+  // Only a race has a notebook, so show the access test which duel to ask about.
+  for player in [parent, child] { expect player.get("{race}/notebook").status() == 200 }
   Customer { people: [parent, child], leavers: [(spare, spare.new_request("POST", "/logout", ""))] }
 }
 
