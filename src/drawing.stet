@@ -77,6 +77,8 @@ pub fn draw(plan: Plan) -> List<Text> {
 }
 
 fn tile_for(written: Char) -> Tile? {
+  claim if result is some(tile) { stands_for(written, tile) }
+
   if written == ' ' { return :floor }
   if Landmark.all.first_where(it => it.letter == written) is some(it) { return :landmark(it) }
   if Direction.all.first_where(it => it.arrow == written) is some(it) { return :stream(it) }
@@ -91,8 +93,67 @@ fn misdrawn(line: Int, character: Int) -> error.Error {
   )
 }
 
+// The character that's this far east and south of the middle of a square.
+spec fn written_by(written: [List<Char>], spot: Spot, east: Int, south: Int) -> Char? {
+  written.get(2 * spot.row + 1 + south)?.get(4 * spot.column + 2 + east)
+}
+
+// README.md's table of symbols, written out again so that a slip in the code's isn't shared.
+spec fn stands_for(letter: Char, tile: Tile) -> Bool {
+  match tile {
+    :floor => letter == ' '
+    :landmark(:treasure) => letter == 'T'
+    :landmark(:exit) => letter == 'X'
+    :landmark(:bell) => letter == 'B'
+    :landmark(:mushroom) => letter == 'M'
+    :landmark(:statue) => letter == 'S'
+    :landmark(:well) => letter == 'W'
+    :stream(:north) => letter == '^'
+    :stream(:east) => letter == '>'
+    :stream(:south) => letter == 'v'
+    :stream(:west) => letter == '<'
+    :trapdoor(number) => Int(letter) == Int('0') + number
+  }
+}
+
+// The square next to this one, unless a wall is drawn between them or the maze ends there.
+spec fn drawn_beyond(
+  written: [List<Char>],
+  width: Int,
+  height: Int,
+  from: Spot,
+  side: Direction,
+) -> Spot? {
+  match side {
+    :north if from.row > 0 and written_by(written, from, 0, -1) != '-' => from.moved(0, -1)
+    :east if from.column < width - 1 and written_by(written, from, 2, 0) != '|' => from.moved(1, 0)
+    :south if from.row < height - 1 and written_by(written, from, 0, 1) != '-' => from.moved(0, 1)
+    :west if from.column > 0 and written_by(written, from, -2, 0) != '|' => from.moved(-1, 0)
+    else => none
+  }
+}
+
+// The plan fills its rectangle, and each square has the symbol and the walls that are drawn there.
+spec fn is_drawn_in(written: [List<Char>], plan: Plan) -> Bool {
+  every spot: Spot {
+    if spot.column < plan.width and spot.row < plan.height {
+      plan.tile(spot) is some(tile)
+        and written_by(written, spot, 0, 0) is some(letter)
+        and stands_for(letter, tile)
+        and every side: Direction {
+          plan.beyond(spot, side) == drawn_beyond(written, plan.width, plan.height, spot, side)
+        }
+    } else {
+      not plan.squares.has(spot)
+    }
+  }
+}
+
 // Reads a drawing of this size, which has to be just as `draw` would write it.
 pub fn read_plan(lines: [Text], width: Length, height: Length) -> Plan {
+  claim if succeeds { result.width == width and result.height == height }
+  claim if succeeds { is_drawn_in(lines.map(line => line.char_list()), result) }
+
   (line_count, line_size) = (2 * height + 1, 4 * width + 1)
   if lines.size != line_count or lines.any(line => line.char_count() != line_size) {
     fail error.bad_request(
@@ -104,7 +165,11 @@ pub fn read_plan(lines: [Text], width: Length, height: Length) -> Plan {
   written = lines.map(line => line.char_list())
   var plan = Plan { width, height, squares: Map() }
   for row in 0..height {
+    invariant is_read_up_to(written, plan, 0, row)
+
     for column in 0..width {
+      invariant is_read_up_to(written, plan, column, row)
+
       (line, at) = (2 * row + 1, 4 * column + 2)
       plan.squares[Spot { column, row }] = Square {
         tile: tile_for(written[line][at]) else fail misdrawn(line, at),
@@ -122,4 +187,21 @@ pub fn read_plan(lines: [Text], width: Length, height: Length) -> Plan {
   }
 
   plan
+}
+
+// The plan has just the squares that come before this column and row, each as it's drawn.
+spec fn is_read_up_to(written: [List<Char>], plan: Plan, column: Int, row: Int) -> Bool {
+  every spot: Spot {
+    if spot.column < plan.width and (spot.row < row or (spot.row == row and spot.column < column)) {
+      plan.squares.get(spot) is some(square)
+        and written_by(written, spot, 0, 0) is some(letter)
+        and stands_for(letter, square.tile)
+        and square.has_east_wall
+          == (spot.column == plan.width - 1 or written_by(written, spot, 2, 0) == '|')
+        and square.has_south_wall
+          == (spot.row == plan.height - 1 or written_by(written, spot, 0, 1) == '-')
+    } else {
+      not plan.squares.has(spot)
+    }
+  }
 }
