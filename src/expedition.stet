@@ -4,6 +4,7 @@ import ./grid { Direction, Spot }
 import ./layout { Layout }
 import ./notebook { Fact, Feeling, Ground, Notebook, Truth }
 import ./plan { Plan, Tile }
+import ./progress { Progress }
 
 pub type Milestone = took_treasure | escaped
 
@@ -54,6 +55,12 @@ spec fn felt_in_step(layout: Layout, from: Spot, direction: Direction) -> [(Spot
   ]
 }
 
+pub spec fn Expedition.is_in(self, layout: Layout) -> Bool { identical(@layout, layout) }
+
+pub spec fn Expedition.progress(self) -> Progress {
+  Progress { at: @at, has_treasure: @has_treasure, has_escaped: @has_escaped }
+}
+
 pub fn Expedition.new(layout: Layout, start: Spot) -> Expedition {
   require layout.plan.is_dry(start)
   claim result.at == start
@@ -66,6 +73,7 @@ pub fn Expedition.new(layout: Layout, start: Spot) -> Expedition {
 }
 
 pub fn Expedition.step(edit self, direction: Direction) {
+  claim @is_in(old @layout)
   claim @at == @layout.after_step(old @at, direction)
   claim @truth.felt == old @truth.felt + felt_in_step(@layout, old @at, direction)
   claim @has_treasure == (old @has_treasure or @layout.plan.tile(@at) == :landmark(:treasure))

@@ -5,6 +5,7 @@ import ./expedition { Entry, Expedition }
 import ./grid { Direction, Spot }
 import ./maze { Maze }
 import ./notebook { Notebook }
+import ./progress { gets_out, Progress, progress_after }
 import ./sides { Pair, Side }
 
 // Day 1 is the first 24 hours. No two Moments are further apart than this allows.
@@ -33,12 +34,32 @@ data Explorer {
 pub type Race { began: Moment, latest_day: Day, explorers: Pair<Explorer> }
   // Nobody has taken more steps than they've been given.
   claim every side in Side.all { is_within_allowance(@explorers.of(side), @latest_day) }
+  // An explorer has a day of escape just if their steps have brought the treasure to the exit.
+  claim every side in Side.all { has_true_record(@explorers.of(side), @latest_day) }
+  // That day is the current one when it's recorded, and never changes.
+  claim every method {
+    every side in Side.all {
+      @explorers.of(side).escaped_on == (old @explorers).of(side).escaped_on
+        or ((old @explorers).of(side).escaped_on is none
+          and @explorers.of(side).escaped_on == @latest_day)
+    }
+  }
 
 pub Race is store.Row
 pub Race is Equal
 
 spec fn is_within_allowance(explorer: Explorer, day: Day) -> Bool {
   explorer.steps.size <= day * explorer.steps_per_day + explorer.gifted_steps
+}
+
+spec fn has_true_record(explorer: Explorer, latest_day: Day) -> Bool {
+  is_out = gets_out(explorer.maze.layout, explorer.start, explorer.steps)
+  if explorer.escaped_on is some(day) { is_out and day <= latest_day } else { not is_out }
+}
+
+// How far these steps would take the explorer from their start.
+spec fn Explorer.progress(self, steps: [Direction]) -> Progress {
+  progress_after(@maze.layout, @start, steps)
 }
 
 pub data Entrant { maze: Maze, start: Spot, steps_per_day: StepsPerDay }
@@ -57,8 +78,15 @@ fn Entrant.set_out(self) -> Explorer {
 }
 
 fn Explorer.replay(self) -> Expedition {
+  claim result.is_in(@maze.layout) and result.progress() == @progress(@steps)
+
   var expedition = Expedition(@maze.layout, @start)
-  for direction in @steps { expedition.step(direction) }
+  for done, direction in @steps {
+    invariant expedition.is_in(@maze.layout) and expedition.progress() == @progress(@steps[..done])
+
+    expedition.step(direction)
+  }
+
   expedition
 }
 
@@ -79,6 +107,10 @@ pub fn Race.walk(edit self, side: Side, steps: [Direction], now: Moment) -> List
   claim identical(@explorers.of(side.rival()), (old @explorers).of(side.rival()))
   claim if succeeds { @latest_day == (old self).day_at(now) }
   claim @explorers.of(side).gifted_steps == (old @explorers).of(side).gifted_steps
+  claim succeeds == may_take((old @explorers).of(side), steps.size, (old self).day_at(now))
+  claim if succeeds {
+    has_taken(@explorers.of(side), (old @explorers).of(side), steps, result.size)
+  }
 
   today = @day_at(now)
   var explorer = copy @explorers.of(side)
@@ -86,6 +118,13 @@ pub fn Race.walk(edit self, side: Side, steps: [Direction], now: Moment) -> List
 
   var expedition = explorer.replay(), taken = 0
   while taken < steps.size and not expedition.has_escaped {
+    invariant 0 <= taken <= steps.size and taken <= expedition.journal.size
+    invariant expedition.is_in(explorer.maze.layout)
+    invariant expedition.progress() == explorer.progress(explorer.steps + steps[..taken])
+    invariant every count in 0..taken {
+      not explorer.progress(explorer.steps + steps[..count]).has_escaped
+    }
+
     expedition.step(steps[taken])
     taken += 1
   }
@@ -95,6 +134,21 @@ pub fn Race.walk(edit self, side: Side, steps: [Direction], now: Moment) -> List
   @latest_day = today
   @explorers.of(side) = explorer
   copy expedition.journal.last_items(taken)
+}
+
+spec fn may_take(explorer: Explorer, count: Int, today: Day) -> Bool {
+  allowance = today * explorer.steps_per_day + explorer.gifted_steps
+  explorer.escaped_on is none and explorer.steps.size + count <= min(allowance, 5_000)
+}
+
+// The explorer has taken this many of the steps: those up to their escape, or else all of them.
+spec fn has_taken(explorer: Explorer, before: Explorer, steps: [Direction], taken: Int) -> Bool {
+  0 <= taken <= steps.size
+    and explorer.steps == before.steps + steps[..taken]
+    and (taken == steps.size or explorer.escaped_on is not none)
+    and every count in 0..taken {
+      not before.progress(before.steps + steps[..count]).has_escaped
+    }
 }
 
 fn Explorer.check_may_take(self, count: Size, today: Day) {
@@ -189,6 +243,21 @@ pub fn Race.standing(self, side: Side, now: Moment) -> Standing {
     rival_steps_taken: rival.steps.size,
     rival_escaped_on: rival.escaped_on,
   }
+}
+
+// What the two players are told at one moment.
+pub proof fn standings_are_fair(race: Race, side: Side, now: Moment) {
+  spec own = race.explorers.of(side)
+  spec rival = race.explorers.of(side.rival())
+  spec told = race.standing(side, now).outcome
+  claim (told is :won) == (race.standing(side.rival(), now).outcome is :lost)
+  claim (told is :won)
+    == (own.escaped_on is some(day) and day < (rival.escaped_on else race.day_at(now)))
+  claim (told is :drawn) == (own.escaped_on is not none and own.escaped_on == rival.escaped_on)
+
+  // Nobody wins or draws without bringing out the treasure, or loses to a rival who hasn't.
+  claim if told is :won | :drawn | :escaped { own.progress(own.steps).has_escaped }
+  claim if told is :lost { rival.progress(rival.steps).has_escaped }
 }
 
 // All that one player has found out about the maze that they're in.
