@@ -4,7 +4,7 @@ import error
 import json { Json }
 import server/store
 import ./expedition { Entry }
-import ./grid { Direction, Length }
+import ./grid { Direction, Length, Spot }
 import ./maze { Maze }
 import ./plan { Plan }
 import ./race { Entrant, Findings, Gift, Race, Standing, StepsPerDay }
@@ -77,6 +77,16 @@ pub fn Duel.side_of(self, member_id: Str) -> Side? {
 pub fn Duel.submit(edit self, side: Side, maze: Maze, now: Moment) {
   require maze.layout.plan.width == @terms.width and maze.layout.plan.height == @terms.height
 
+  // Each explores the maze that the other handed in, with the steps that the terms give them.
+  claim succeeds == ((old @stage) is :building(_))
+  claim if (old @stage) is :building(handed_in) and @stage is :racing(race) {
+    race.is_exploring(side.rival(), maze)
+      and handed_in.of(side.rival()) is some(other)
+      and race.is_exploring(side, other)
+      and race.steps_per_day(:host) == @terms.steps_per_day
+      and race.steps_per_day(:guest) == @terms.steps_per_day + @terms.guest_extra_steps_per_day
+  }
+
   :building(earlier) = @stage else fail error.conflict(
     "The race has begun, so the mazes can't change.",
     code: "already_begun",
@@ -93,12 +103,28 @@ pub fn Duel.submit(edit self, side: Side, maze: Maze, now: Moment) {
   }
 }
 
-// An explorer starts on any dry square but the treasure's. There's always one, such as the exit.
 fn drop_into(maze: Maze, steps_per_day: StepsPerDay) -> Entrant {
-  plan = maze.layout.plan
-  starts = plan.squares.keys()
-    .filter(spot => plan.is_dry(spot) and plan.tile(spot) != :landmark(:treasure))
+  // One fair draw picks the start, from all the squares that are allowed.
+  claim Random.below.calls.size == 1
+  claim any Random.below(count) returned drawn {
+    count == starting_squares(maze.layout.plan).size
+      and result.start == starting_squares(maze.layout.plan).get(drawn)
+  }
+
+  starts = starting_squares(maze.layout.plan)
   Entrant { maze, start: starts[Random.below(starts.size)], steps_per_day }
+}
+
+// An explorer starts on any dry square but the treasure's. There's always one, such as the exit.
+fn starting_squares(plan: Plan) -> List<Spot> {
+  claim every spot: Spot {
+    result.has(spot)
+      == (plan.tile(spot) is not none | some(:stream(_)) | some(:landmark(:treasure)))
+  }
+
+  claim result.all_distinct(spot => spot)
+
+  plan.squares.keys().filter(spot => plan.is_dry(spot) and plan.tile(spot) != :landmark(:treasure))
 }
 
 fn not_begun() -> error.Error {

@@ -273,3 +273,9 @@ pub fn Race.findings(self, side: Side) -> Findings {
 }
 
 pub fn Race.maze_built_by(self, side: Side) -> read Maze { @explorers.of(side.rival()).maze }
+
+pub spec fn Race.is_exploring(self, side: Side, maze: Maze) -> Bool {
+  identical(@explorers.of(side).maze, maze)
+}
+
+pub spec fn Race.steps_per_day(self, side: Side) -> Int { @explorers.of(side).steps_per_day }
