@@ -5,6 +5,7 @@ import server/access_test { Customer }
 import server/request_search
 import server/scenarios { Reply, TestClient, anonymous, as_user, day, kill, start, wait }
 import server/two_worlds
+import ./lookalikes
 import ./samples { open_room, steps_of }
 
 fn with_server(scenario: fn()) { scenarios.run(main, scenario) }
@@ -294,6 +295,64 @@ test "Bo can't tell which maze Ann has built, except by walking into the differe
     },
     except: ["POST /duels/:id/steps"],
   )
+}
+
+// Every draw takes the first choice, so an explorer starts on the first square that's allowed.
+data FirstChoice {}
+
+FirstChoice is Random {
+  fn below(self, _n: Int) -> Int { 0 }
+  forward bytes
+}
+
+fn with_known_starts(scenario: fn()) {
+  scenarios.run(() => {
+    with Random = FirstChoice {} { main() }
+  }, scenario)
+}
+
+// Other steps would tell these mazes apart, so the scene has all that Bo takes.
+test "Bo can't tell where he is, or anything else that he hasn't felt" with scenarios {
+  set_time_limit(5m)
+  secret = each(lookalikes.Secret.all)
+  two_worlds.run(
+    with_known_starts,
+    worlds => {
+      (ann, bo) = (sign_up("ann"), sign_up("bo"))
+      duel = pair_up(ann, bo, lookalikes.terms)
+      _ = worlds.secretly_either(
+        owner: ann,
+        outsiders: [bo],
+        () => submit(ann, duel, lookalikes.original()),
+        () => submit(ann, duel, lookalikes.with_other(secret)),
+      )
+
+      _ = submit(bo, duel, lookalikes.original())
+      told = walk(bo, duel, lookalikes.steps)
+      expect List.filled_by(7, i => told.text_at("steps.{i}.felt")).join(" ")
+        == "bumped swept fell walked fell walked swept"
+      expect told.json_at("steps.5.joined_fragments") == "true"
+      expect walk(bo, duel, "nn").text_at("error") == "too_many_steps"
+      expect submit(bo, duel, lookalikes.original()).text_at("error") == "already_begun"
+      expect bo.post("{duel}/gifts", `{"steps":1}`).status() == 200
+    },
+    except: ["POST /duels/:id/steps"],
+  )
+}
+
+test "Ann can't tell where Bo has gone in her maze, or that he has the treasure" with scenarios {
+  two_worlds.run(with_known_starts, worlds => {
+    (ann, bo) = (sign_up("ann"), sign_up("bo"))
+    duel = start_race(ann, bo)
+    _ = worlds.secretly_either(
+      owner: bo,
+      outsiders: [ann],
+      () => walk(bo, duel, "ww"),
+      () => walk(bo, duel, "se"),
+    )
+
+    expect walk(ann, duel, "w").status() == 200
+  })
 }
 
 // The outsiders are handed every text in the scene, and an invitation is meant to work for them.

@@ -1,0 +1,45 @@
+// Mazes that all feel the same to an explorer who starts on the first floor square and takes one
+// walk. Each hides something different from the original.
+
+pub const terms = `{"width":5,"height":4,"steps_per_day":8}`
+
+// It bumps, rides a stream to the well, falls through a trapdoor, finds the bell, falls back, joins
+// two fragments at the well, and rides another stream into a trapdoor.
+pub const steps = "neeewws"
+
+pub fn original() -> List<Text> { hall([".>W1.", "..v..", "1B2.T", "...2X"]) }
+
+pub type Secret = trapdoor_numbers | trapdoor_links | ride_length | ride_bends | goals | position
+
+pub fn with_other(secret: Secret) -> List<Text> {
+  match secret {
+    :trapdoor_numbers => hall([".>W7.", "..v..", "7B1.T", "...1X"])
+    :trapdoor_links => hall([".>W1.", "2.v..", "..2.T", ".1B.X"])
+    :ride_length => hall([".>>W1", "...v.", "1B.vT", ".2.2X"])
+    :ride_bends => hall([".>v..", "..W1.", "1Bv.T", ".2<2X"])
+    :goals => hall([".>W1X", ".Tv..", "1B2.3", "M3.2."])
+    :position => [
+      "+---+---+---+---+---+",
+      "| v   <   <   <   < |",
+      "+   +---+---+---+---+",
+      "| T       >   W   1 |",
+      "+   +   +   +   +   +",
+      "| 1   B |     v     |",
+      "+   +   +   +   +   +",
+      "| 2           2   X |",
+      "+---+---+---+---+---+",
+    ]
+  }
+}
+
+// Draws a maze that has no inner walls, from a character for each square. A dot is floor.
+fn hall(rows: [Str]) -> List<Text> {
+  outer_wall = "+" + "---+".repeat(5)
+  var lines: List<Text> = [outer_wall]
+  for at, row in rows {
+    lines.push("| {row.replace(".", " ").char_list().map(symbol => "{symbol}").join("   ")} |")
+    lines.push(if at == rows.size - 1 { outer_wall } else { "+" + "   +".repeat(5) })
+  }
+
+  lines
+}
