@@ -1,10 +1,12 @@
 // The referee: one explorer's walk through one maze. It knows where they really are, and tells them
 // and their notebook only what they feel.
+part secrecy/expedition
+
 import ./grid { Direction, Spot }
 import ./layout { Layout }
 import ./notebook { Fact, Feeling, Ground, Notebook, Truth }
 import ./plan { Plan, Tile }
-import ./progress { Progress }
+import ./progress { Progress, progress_after }
 
 pub type Milestone = took_treasure | escaped
 

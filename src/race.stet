@@ -1,7 +1,7 @@
 // The part of a duel that comes after both mazes are in: days, steps and who has won.
 import error
 import server/store
-import ./expedition { Entry, Expedition }
+import ./expedition { Entry, Expedition, expedition_after }
 import ./grid { Direction, Spot }
 import ./maze { Maze }
 import ./notebook { Notebook }
@@ -62,6 +62,10 @@ spec fn Explorer.progress(self, steps: [Direction]) -> Progress {
   progress_after(@maze.layout, @start, steps)
 }
 
+spec fn Explorer.expedition(self, steps: [Direction]) -> Expedition? {
+  expedition_after(@maze.layout, @start, steps)
+}
+
 pub data Entrant { maze: Maze, start: Spot, steps_per_day: StepsPerDay }
   where maze.layout.plan.is_dry(start)
 
@@ -78,11 +82,11 @@ fn Entrant.set_out(self) -> Explorer {
 }
 
 fn Explorer.replay(self) -> Expedition {
-  claim result.is_in(@maze.layout) and result.progress() == @progress(@steps)
+  claim identical(@expedition(@steps), some(result))
 
   var expedition = Expedition(@maze.layout, @start)
   for done, direction in @steps {
-    invariant expedition.is_in(@maze.layout) and expedition.progress() == @progress(@steps[..done])
+    invariant identical(@expedition(@steps[..done]), some(expedition))
 
     expedition.step(direction)
   }
@@ -112,6 +116,12 @@ pub fn Race.walk(edit self, side: Side, steps: [Direction], now: Moment) -> List
     has_taken(@explorers.of(side), (old @explorers).of(side), steps, result.size)
   }
 
+  // The walker is told the last lines of their journal.
+  claim if succeeds {
+    @explorers.of(side).expedition(@explorers.of(side).steps) is some(walked)
+      and result == walked.journal.last_items(result.size)
+  }
+
   today = @day_at(now)
   var explorer = copy @explorers.of(side)
   explorer.check_may_take(steps.size, today)
@@ -119,8 +129,7 @@ pub fn Race.walk(edit self, side: Side, steps: [Direction], now: Moment) -> List
   var expedition = explorer.replay(), taken = 0
   while taken < steps.size and not expedition.has_escaped {
     invariant 0 <= taken <= steps.size and taken <= expedition.journal.size
-    invariant expedition.is_in(explorer.maze.layout)
-    invariant expedition.progress() == explorer.progress(explorer.steps + steps[..taken])
+    invariant identical(explorer.expedition(explorer.steps + steps[..taken]), some(expedition))
     invariant every count in 0..taken {
       not explorer.progress(explorer.steps + steps[..count]).has_escaped
     }
