@@ -1,5 +1,7 @@
 // One duel: who plays, on what terms, and how far it has got. Its mazes are private to this module,
 // and a player learns of them only through `Duel.view` and by walking.
+part secrecy/duel
+
 import error
 import json { Json }
 import server/store
@@ -7,7 +9,9 @@ import ./expedition { Entry }
 import ./grid { Direction, Length, Spot }
 import ./maze { Maze }
 import ./plan { Plan }
-import ./race { Entrant, Findings, Gift, Race, Standing, StepsPerDay }
+import ./race {
+  Entrant, Findings, findings_are_alike, Gift, Race, Standing, StepsPerDay, walks_are_alike,
+}
 import ./sides { Pair, Side }
 
 pub type DailySteps = Int where 1 <= it <= 50

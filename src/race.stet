@@ -1,7 +1,11 @@
 // The part of a duel that comes after both mazes are in: days, steps and who has won.
+part secrecy/race
+
 import error
 import server/store
-import ./expedition { Entry, Expedition, expedition_after }
+import ./expedition {
+  Entry, Expedition, expedition_after, only_feelings_are_told, progress_is_alike, walks_feel_alike,
+}
 import ./grid { Direction, Spot }
 import ./maze { Maze }
 import ./notebook { Notebook }
@@ -112,15 +116,12 @@ pub fn Race.walk(edit self, side: Side, steps: [Direction], now: Moment) -> List
   claim if succeeds { @latest_day == (old self).day_at(now) }
   claim @explorers.of(side).gifted_steps == (old @explorers).of(side).gifted_steps
   claim succeeds == may_take((old @explorers).of(side), steps.size, (old self).day_at(now))
-  claim if succeeds {
-    has_taken(@explorers.of(side), (old @explorers).of(side), steps, result.size)
+  claim if fails refusal {
+    (old @explorers).of(side).check_may_take(steps.size, (old self).day_at(now)) fails reason
+      and identical(refusal, reason)
   }
 
-  // The walker is told the last lines of their journal.
-  claim if succeeds {
-    @explorers.of(side).expedition(@explorers.of(side).steps) is some(walked)
-      and result == walked.journal.last_items(result.size)
-  }
+  claim if succeeds { @is_after_walk(old self, side, steps, result) }
 
   today = @day_at(now)
   var explorer = copy @explorers.of(side)
@@ -148,6 +149,21 @@ pub fn Race.walk(edit self, side: Side, steps: [Direction], now: Moment) -> List
 spec fn may_take(explorer: Explorer, count: Int, today: Day) -> Bool {
   allowance = today * explorer.steps_per_day + explorer.gifted_steps
   explorer.escaped_on is none and explorer.steps.size + count <= min(allowance, 5_000)
+}
+
+// The player has only taken steps, and `entries` are the lines that those added to their journal.
+pub spec fn Race.is_after_walk(
+  self,
+  before: Race,
+  side: Side,
+  steps: [Direction],
+  entries: [Entry],
+) -> Bool {
+  (own, own_before) = (@explorers.of(side), before.explorers.of(side))
+  identical(own, Explorer { ..own_before, steps: own.steps, escaped_on: own.escaped_on })
+    and has_taken(own, own_before, steps, entries.size)
+    and own.expedition(own.steps) is some(walked)
+    and entries == walked.journal.last_items(entries.size)
 }
 
 // The explorer has taken this many of the steps: those up to their escape, or else all of them.

@@ -92,7 +92,13 @@ proof fn step_tells_only_feelings(a: Expedition, b: Expedition, direction: Direc
   }
 }
 
-proof fn progress_is_alike(a: Layout, start_a: Spot, b: Layout, start_b: Spot, steps: [Direction]) {
+pub proof fn progress_is_alike(
+  a: Layout,
+  start_a: Spot,
+  b: Layout,
+  start_b: Spot,
+  steps: [Direction],
+) {
   require walks_feel_alike(a, start_a, b, start_b, steps)
 
   spec in_a = progress_after(a, start_a, steps)
