@@ -38,6 +38,10 @@ data Explorer {
 pub type Race { began: Moment, latest_day: Day, explorers: Pair<Explorer> }
   // Nobody has taken more steps than they've been given.
   claim every side in Side.all { is_within_allowance(@explorers.of(side), @latest_day) }
+  // Each began on a square that `nobody_gets_stuck` covers.
+  claim every side in Side.all {
+    @explorers.of(side).maze.layout.plan.is_dry(@explorers.of(side).start)
+  }
   // An explorer has a day of escape just if their steps have brought the treasure to the exit.
   claim every side in Side.all { has_true_record(@explorers.of(side), @latest_day) }
   // That day is the current one when it's recorded, and never changes.
