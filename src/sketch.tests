@@ -1,7 +1,8 @@
 import random
 import ./drawing
 import ./expedition { Expedition }
-import ./grid { Spot }
+import ./grid { Landmark, Spot }
+import ./notebook { Fact }
 import ./samples { layout_of, random_maze, river_cave, steps_of }
 
 // Starts just south of the treasure.
@@ -68,5 +69,65 @@ test "every sketch is a piece of the builder's drawing" (seed: u64) {
       .any(it => fits_at(fragment.sketch, drawn, 4 * it.column, 2 * it.row))
     marks = expedition.notebook.fragments[fragment.number - 1]
     expect fragment.squares.sum(it => 1 + it.walls.size + it.openings.size) == marks.size
+  }
+}
+
+// Reads a square of a reply back into a notebook's marks.
+fn marks_in(square: SquareReply) -> List<Mark> {
+  ground: Ground = match (square.ground, square.current) {
+    ("floor", none) => :floor
+    ("trapdoor", none) => :trapdoor
+    ("stream", some(flow)) => :stream(flow)
+    (name, none) => :landmark(Landmark.from_name(name) else panic("not a kind of ground"))
+    else => panic("only a stream has a current")
+  }
+
+  var facts: List<Fact> = [:ground(ground)]
+  for side in square.walls { facts.push(:wall(side)) }
+  for side in square.openings { facts.push(:opening(side)) }
+  facts.map(fact => Mark { at: square.at, fact })
+}
+
+// Counts an edge once, even if it was tried from both sides.
+fn edges_tried(marks: [Mark]) -> Int {
+  var midpoints = Set<(Int, Int)>()
+  for mark in marks {
+    if mark.fact is :wall(side) | :opening(side) {
+      midpoints.add((2 * mark.at.east + side.column_change, 2 * mark.at.south + side.row_change))
+    }
+  }
+
+  midpoints.size
+}
+
+// Counts the squares and the edges that a sketch doesn't show as unknown.
+fn parts_shown(sketch: [Text]) -> Int {
+  var shown = 0
+  for line in sketch {
+    for at in 0..line.size by 2 {
+      if line[at] is not '+' | '?' | '.' | ':' { shown += 1 }
+    }
+  }
+
+  shown
+}
+
+test "a fragment's squares and sketch show its marks, and nothing more" (seed: u64) {
+  var rng = random.new(seed)
+  layout = random_maze(edit rng).layout
+  start = rng.choice(layout.plan.squares.keys().filter(spot => layout.plan.is_dry(spot)))
+    else panic("no dry land")
+  var expedition = Expedition(layout, start)
+  for _ in 0..rng.below(200) { expedition.step(Direction.all[rng.below(4)]) }
+
+  here = expedition.notebook.here
+  for fragment in fragment_replies(expedition.notebook) {
+    marks = expedition.notebook.fragments[fragment.number - 1]
+    expect Set.of(fragment.squares.flat_map(square => marks_in(square))) == Set.of(marks)
+    expect parts_shown(fragment.sketch) == fragment.squares.size + edges_tried(marks)
+
+    is_here = fragment.number - 1 == here.fragment
+    expect fragment.you_are_at == if is_here { some(here.at) } else { none }
+    expect fragment.sketch.join("").count("@") == if is_here { 1 } else { 0 }
   }
 }
