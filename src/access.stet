@@ -7,12 +7,18 @@ import server/saved_state { Tx }
 import ./duel { Duel, Player, Terms, View }
 import ./race { Findings }
 import ./sides { Side }
-import ./state { State }
+import ./state { is_fair_change, State }
 
 // This mustn't become `pub`, since it opens anyone's duel.
 fn open(stored: Private<Duel>) -> Duel {
   reader = private_rows.read_as(stored.owner)
   stored.read(reader) else panic("the reader is for this row's owner")
+}
+
+// `State.rules` opens a row by its key, so its proofs need that to be the row's owner.
+fn open_to_change(id: Str, stored: Private<Duel>) -> Duel {
+  if stored.owner != id { panic("a duel is saved under its own id") }
+  open(stored)
 }
 
 fn player_for(tx: Tx) -> Player {
@@ -31,7 +37,7 @@ pub fn start_duel(edit state: State, tx: Tx, id: Str, terms: Terms, invitation: 
 // the duel's id.
 pub fn accept_invitation(edit state: State, tx: Tx, code: Str) -> (Text, View) {
   (id, stored) = error.found(state.duels.find(it => it.invitation, code))
-  var duel = open(stored)
+  var duel = open_to_change(id, stored)
   duel.seat_guest(player_for(tx))
   state.save_duel(id, duel)
   (id, duel.view(:guest, tx.now))
@@ -45,18 +51,39 @@ pub fn change_duel<E>(
   id: Str,
   change: fn(edit Duel, Side) fails E,
 ) -> View {
-  var duel = open(error.found(state.duels.get(id)))
+  var duel = open_to_change(id, error.found(state.duels.get(id)))
   side = error.found(duel.side_of(tx.user_id))
   change(edit duel, side)
   state.save_duel(id, duel)
   duel.view(side, tx.now)
 }
 
+pub fn leave_duel(edit state: State, tx: Tx, id: Str) {
+  claim state.duels.differs_only_at(old state.duels, id)
+  claim is_fair_change(tx.user_id, id, (old state).duels.row(id), state.duels.row(id))
+
+  _ = change_duel(edit state, tx, id, (duel, side) => duel.leave(side))
+}
+
 // Takes a removed member out of all their duels. The library calls it as that member.
 pub fn remove_member(edit state: State, edit tx: Tx, _member_id: Str) {
+  claim tx.user_id == old tx.user_id
+  claim every id: Text {
+    is_fair_change(tx.user_id, id, (old state).duels.row(id), state.duels.row(id))
+  }
+
   State { duels: _ } = state  // A new table won't compile until it's listed here.
-  for id in state.duels.all_with_key(it => it.player, tx.user_id).keys() {
-    _ = change_duel(edit state, tx, id, (duel, side) => duel.leave(side))
+  ids = state.duels.all_with_key(it => it.player, tx.user_id).keys()
+  for done, id in ids {
+    invariant every key: Text {
+      is_fair_change(tx.user_id, key, (old state).duels.row(key), state.duels.row(key))
+    }
+
+    invariant every at in done..ids.size {
+      identical(state.duels.row(ids[at]), (old state).duels.row(ids[at]))
+    }
+
+    leave_duel(edit state, tx, id)
   }
 }
 

@@ -63,6 +63,9 @@ pub fn Duel.seat_guest(edit self, guest: Player) {
 
 // Empties this side's seat. A race goes on for the rival, but one that hasn't begun never will.
 pub fn Duel.leave(edit self, side: Side) {
+  claim @follows(old self, side)
+  claim @seats.of(side) is none and @seats.of(side.rival()) == (old @seats).of(side.rival())
+
   @seats.of(side) = none
   @invitation = none
   if edit @stage is :building(mazes) { mazes.of(side) = none }

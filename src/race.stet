@@ -115,6 +115,7 @@ fn Explorer.steps_left(self, today: Day) -> Int {
 
 // Takes these steps, or none if there aren't enough left. Any that follow an escape are dropped.
 pub fn Race.walk(edit self, side: Side, steps: [Direction], now: Moment) -> List<Entry> {
+  claim @follows(old self, side)
   claim if fails { identical(self, old self) }
   claim identical(@explorers.of(side.rival()), (old @explorers).of(side.rival()))
   claim if succeeds { @latest_day == (old self).day_at(now) }
@@ -194,6 +195,7 @@ fn Explorer.check_may_take(self, count: Size, today: Day) {
 
 // Gives extra steps to the giver's rival. They cost the giver nothing.
 pub fn Race.give(edit self, giver: Side, gift: Gift) {
+  claim @follows(old self, giver)
   claim identical(@explorers.of(giver), (old @explorers).of(giver))
   claim @explorers.of(giver.rival()).gifted_steps
     == (old @explorers).of(giver.rival()).gifted_steps + if succeeds { gift } else { 0 }

@@ -66,7 +66,7 @@ fn show_duel(caller: SignedIn<Text>, request: Request, id: Str) -> DuelReply {
 
 fn leave_duel(caller: SignedIn<Text>, request: Request, id: Str) -> Response {
   database.write(request, caller, (state, tx) => {
-    _ = access.change_duel(edit state, tx, id, (duel, side) => duel.leave(side))
+    access.leave_duel(edit state, tx, id)
     http.empty(204)
   })
 }

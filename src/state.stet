@@ -55,6 +55,19 @@ fn is_fair_play(member_id: Str, before: Duel?, after: Duel?) -> Bool {
   now.seats.of(side.rival()) == rival and now.follows(was, side)
 }
 
+// Both of those rules, for one row.
+pub spec fn is_fair_change(
+  member_id: Str,
+  id: Str,
+  before: Private<Duel>?,
+  after: Private<Duel>?,
+) -> Bool {
+  reader = private_rows.read_as(id)
+  identical(before, after)
+    or (may_change(member_id, before?.read(reader), after?.read(reader))
+      and is_fair_play(member_id, before?.read(reader), after?.read(reader)))
+}
+
 const max_duels = 200
 
 pub State is saved_state.Stored {
@@ -69,14 +82,16 @@ pub State is saved_state.Stored {
       may_change(tx.user_id, old_row?.read(reader), new_row?.read(reader))
     })
 
-    tx.guard_rule("only its players can change a duel", only_players)
+    kept_only_players = tx.keeps_rule("only its players can change a duel", only_players)
+    proved require kept_only_players
 
     fair_play = duels.all_changes(before.duels, (id, old_row, new_row) => {
       reader = private_rows.read_as(id)
       is_fair_play(tx.user_id, old_row?.read(reader), new_row?.read(reader))
     })
 
-    tx.guard_rule("a duel only goes forward", fair_play)
+    kept_fair_play = tx.keeps_rule("a duel only goes forward", fair_play)
+    proved require kept_fair_play
 
     tx.guard_rule(
       "a member has at most 200 duels",
