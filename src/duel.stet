@@ -84,8 +84,13 @@ pub fn Duel.side_of(self, member_id: Str) -> Side? {
 pub fn Duel.submit(edit self, side: Side, maze: Maze, now: Moment) {
   require maze.layout.plan.width == @terms.width and maze.layout.plan.height == @terms.height
 
-  // Each explores the maze that the other handed in, with the steps that the terms give them.
+  claim @follows(old self, side) and @seats == old @seats
   claim succeeds == ((old @stage) is :building(_))
+  claim if @stage is :building(kept) {
+    identical(kept.of(side), some(maze)) and kept.of(side.rival()) is none
+  }
+
+  // Each explores the maze that the other handed in, with the steps that the terms give them.
   claim if (old @stage) is :building(handed_in) and @stage is :racing(race) {
     race.is_exploring(side.rival(), maze)
       and handed_in.of(side.rival()) is some(other)
@@ -146,11 +151,15 @@ fn Duel.race(self) -> edit Race? {
 }
 
 pub fn Duel.walk(edit self, side: Side, steps: [Direction], now: Moment) -> List<Entry> {
+  claim @follows(old self, side) and @seats == old @seats
+
   edit race = @race() else fail not_begun()
   race.walk(side, steps, now)
 }
 
 pub fn Duel.give(edit self, giver: Side, gift: Gift) {
+  claim @follows(old self, giver) and @seats == old @seats
+
   edit race = @race() else fail not_begun()
   race.give(giver, gift)
 }

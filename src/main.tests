@@ -135,6 +135,19 @@ test "a maze is checked, and can be redrawn" with scenarios {
   })
 }
 
+test "when both hand in their mazes at once, one race begins, with both" with scenarios {
+  with_server(() => {
+    players = [sign_up("ann"), sign_up("bo")]
+    mazes = [open_room("W   T    ", "        X"), open_room("B   T    ", "        X")]
+    duel = pair_up(players[0], players[1], small_terms)
+    replies = simulate(only: [], () => tasks.map_index(2, i => submit(players[i], duel, mazes[i])))
+    expect replies.map(it => it.text_at("status")).sorted() == ["racing", "waiting_for_rival"]
+    for i, player in players {
+      expect player.get(duel).json_at("your_maze") == json.encode(mazes[i])
+    }
+  })
+}
+
 test "a race is run over several days, and outlasts a crash" with scenarios {
   with_server(() => {
     (ann, bo) = (sign_up("ann"), sign_up("bo"))
