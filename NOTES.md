@@ -26,7 +26,8 @@ The spec is a short brief. These are the readings that its owner is likeliest to
 ## Other rules
 
 - A day is 24 hours, counted from when the second maze came in. If the clock is set back, the day
-  never goes back past that of the last step.
+  never goes back past that of the last step. So a win is final once anyone has stepped on a later
+  day. Until then, setting the clock back can reopen the winner's day, and let their rival draw.
 - An explorer starts on a random square that isn't a stream or the treasure, and feels it at once.
   Starting on a trapdoor, or landing on one from its twin, doesn't spring it.
 - A stream that ends on a trapdoor drops the explorer through it.

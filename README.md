@@ -93,21 +93,37 @@ NOTES.md has the finer rules.
 
 ## What's proved, and what isn't
 
-Proved:
+Each item says what's proved, and then where that proof stops. A proof covers the calls that return,
+so it doesn't rule out a panic, and it takes the server's libraries on trust.
 
-- In an accepted maze, the treasure and the exit can be reached from every dry square, and an explorer
-  is always on such a square. That walls, streams and trapdoors act as drawn, and that no fair maze is
-  refused, are only tested, against a plain model.
-- Every mark in a notebook was felt by its explorer, is true of the maze, and is in the right place in
-  its fragment. A join is right in every maze that could have felt the same. That nothing felt is left
-  out, that a shared landmark always joins, and the JSON and sketches, are only tested.
-- Nobody has taken more steps than their daily allowance and their gifts add up to, and neither
-  walking nor giving adds to your own gifts. Setting that allowance from the terms is only tested.
-- Given the days on which the players got out, the earlier one wins, the other is told that they lost,
-  and the same day is a draw. Recording those days is only tested.
+- **A step goes as drawn.** A maze has the symbols and walls of its drawing, and a step ends just where
+  those walls, arrows and trapdoors say. That the route passes on the drawing that was sent, and that
+  a stray character is refused, are only tested.
+- **Nobody gets stuck.** In an accepted maze, such steps lead to the treasure and the exit from every
+  dry square, and an explorer is always on a dry square. That no fair maze is refused is only tested.
+- **The start is random.** One draw picks it from all the dry squares but the treasure's, each listed
+  once. That the race then begins there, with a separate draw for each player, is only tested.
+- **A notebook is true.** Every mark was felt by its explorer, is true of the maze, and is in the right
+  place in its fragment. A join is right in every maze that could have felt the same. That nothing felt
+  is left out, that a shared landmark always joins, and the stories, JSON and sketches, are only tested.
+- **You learn only by walking.** If your steps would have felt the same in another maze, or from
+  another start, the duel gives you the same standing, notebook, journal and refusals. Nor do those
+  depend on where your rival is, until they're out. The proofs are in src/secrecy/, and say nothing of
+  how long a reply takes. That each route asks for the caller's own side, and sends only that answer,
+  is only tested, by comparing whole replies for mazes that feel alike.
+- **Steps are rationed.** Each player explores the other's maze, with the daily allowance that the
+  terms give them. Nobody has taken more steps than that and their gifts add up to, and neither walking
+  nor giving adds to your own gifts. A race refuses a walk only if it's over that allowance or the
+  quota, or the walker is out. The `steps_left` that's shown is only tested.
+- **The earlier escape wins.** An explorer has a day of escape just if their steps have brought the
+  treasure to the exit. It's the day of that last step, and it never changes. The earlier day wins, the
+  other player is told that they lost, and the same day is a draw. That days are counted from the
+  second maze, by the server's clock, is only tested.
+- **A duel only goes forward.** On every route, only its players change a duel, and once its race has
+  begun, its mazes stay as they are and no step is taken back. Those are checked on every write too.
+  That a guest needs the right invitation is only tested.
 
-Checked on every write: only its players change a duel, and once its race has begun, its mazes stay
-as they are and no step is taken back.
+Checked at run time, and not proved: that a member has at most 200 duels.
 
-Only tested: that outsiders see nothing of a duel, that a rival's maze stays hidden, and that a crash
-or a retry neither loses an acknowledged step nor takes it twice.
+Only tested: signing in, that outsiders see nothing of a duel, that requests sent at once don't undo
+each other, and that a crash or a retry neither loses an acknowledged step nor takes it twice.

@@ -5,8 +5,11 @@
 // - An explorer gets stuck. A race takes only a Maze, whose claims rule that out.
 // - A notebook shows what wasn't felt, or guesses at a join. An Expedition's claims rule that out.
 // - Someone takes steps that they weren't given. A Race's claim rules that out.
+// - A player learns what they haven't felt. secrecy/duel.stet proves that no answer depends on it.
+// - Someone wins without getting out first. A Race's claims and `standings_are_fair` rule that out.
 // - An outsider sees a duel. Only access.stet can open one, by the claim below.
-// - An outsider changes a duel, or a player rewrites one. `State.rules` refuses both.
+// - An outsider changes a duel, or a player rewrites one. `State.rules` refuses both, and it's
+//   proved that no route tries.
 
 import cores
 import settings
