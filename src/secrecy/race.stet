@@ -63,7 +63,6 @@ pub proof fn walks_are_alike(
   start_feels_alike(own, other, own.steps, common.size)
   progress_is_alike(own.maze.layout, own.start, other.maze.layout, other.start, common)
   prove a_told.size == b_told.size
-  prove own.steps == other.steps
   only_feelings_are_told(own.maze.layout, own.start, other.maze.layout, other.start, own.steps)
 }
 
