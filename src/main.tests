@@ -171,6 +171,43 @@ test "a race is run over several days, and outlasts a crash" with scenarios {
   })
 }
 
+// Either player can get out on the first day.
+const one_day_terms = `{"width":3,"height":2,"steps_per_day":6}`
+
+test "nobody is told that they've won while their rival's draw is being saved" with scenarios {
+  with_server(() => {
+    (ann, bo) = (sign_up("ann"), sign_up("bo"))
+    duel = start_race(ann, bo, one_day_terms)
+    expect walk(ann, duel, "nwwsee").text_at("race.outcome") == "escaped"
+
+    // Bo gets out a second before the day ends, and Ann looks a second after it has.
+    wait(day - 1s)
+    scenarios.set_disk_fault(:slow(3s))
+    replies = tasks.map_index(2, i => {
+      if i == 0 { return walk(bo, duel, "nwwsee") }
+      _ = tasks.sleep(2s)
+      ann.get(duel)
+    })
+
+    expect replies.map(it => it.text_at("race.outcome")) == ["drawn", "escaped"]
+    expect ann.get(duel).text_at("race.outcome") == "drawn"
+  })
+}
+
+test "a win that has been shown outlasts a clock that's set back" with scenarios {
+  with_server(() => {
+    (ann, bo) = (sign_up("ann"), sign_up("bo"))
+    duel = start_race(ann, bo, one_day_terms)
+    _ = walk(ann, duel, "nwwsee")
+    wait(day + 1m)
+    expect ann.get(duel).text_at("race.outcome") == "won"
+
+    scenarios.move_clock(-1h)
+    expect walk(bo, duel, "nwwsee").text_at("race.outcome") == "lost"
+    expect ann.get(duel).text_at("race.outcome") == "won"
+  })
+}
+
 test "each explores the other's maze, once both are in" with scenarios {
   with_server(() => {
     (ann, bo) = (sign_up("ann"), sign_up("bo"))
