@@ -217,7 +217,12 @@ pub fn Race.follows(self, earlier: Race, actor: Side) -> Bool {
   (rival, rival_before) = (@explorers.of(actor.rival()), earlier.explorers.of(actor.rival()))
   only_walked = own == Explorer { ..own_before, steps: own.steps, escaped_on: own.escaped_on }
     and own.steps.first_items(own_before.steps.size) == own_before.steps
-    and (own_before.escaped_on is none or own == own_before)
+    and if own_before.escaped_on is none {
+      own.escaped_on is none or own.escaped_on == @latest_day
+    } else {
+      own == own_before
+    }
+
   only_gave = rival == Explorer { ..rival_before, gifted_steps: rival.gifted_steps }
     and rival.gifted_steps >= rival_before.gifted_steps
   @began == earlier.began and @latest_day >= earlier.latest_day and only_walked and only_gave
@@ -289,6 +294,22 @@ pub proof fn standings_are_fair(race: Race, side: Side, now: Moment) {
   // Nobody wins or draws without bringing out the treasure, or loses to a rival who hasn't.
   claim if told is :won | :drawn | :escaped { own.progress(own.steps).has_escaped }
   claim if told is :lost { rival.progress(rival.steps).has_escaped }
+}
+
+// A result that has been told is never taken back, whatever the clock says then or later.
+// `State.rules` lets a saved race be replaced only by one that follows it.
+pub proof fn results_are_final(
+  earlier: Race,
+  later: Race,
+  actor: Side,
+  side: Side,
+  then: Moment,
+  now: Moment,
+) {
+  require later.follows(earlier, actor)
+
+  spec told = earlier.standing(side, then).outcome
+  claim if told is :won | :drawn | :lost { later.standing(side, now).outcome == told }
 }
 
 // All that one player has found out about the maze that they're in.

@@ -115,3 +115,13 @@ test "a race that has been rewritten doesn't follow" {
 
   expect not after.follows(before, each(Side.all))
 }
+
+test "an escape that's dated back to an earlier day doesn't follow" {
+  var before = new_race(5)
+  _ = before.send(:guest, "nese", 2)
+
+  var after = copy before
+  _ = after.send(:host, "nese", 3)
+  after.explorers.host.escaped_on = each(1, 2)
+  expect not after.follows(before, :host)
+}
