@@ -22,12 +22,14 @@ The spec is a short brief. These are the readings that its owner is likeliest to
 5. Nobody takes more steps than the days and their rival's gifts have given them.
 6. Once a duel has begun, its mazes don't change, and no step is lost or taken back.
 7. We never both win, and whoever gets out on an earlier day never loses.
+8. Once I'm told that I've won, drawn or lost, that never changes.
 
 ## Other rules
 
 - A day is 24 hours, counted from when the second maze came in. If the clock is set back, the day
-  never goes back past that of the last step. So a win is final once anyone has stepped on a later
-  day. Until then, setting the clock back can reopen the winner's day, and let their rival draw.
+  never goes back past that of the last step, or to one that a win has closed.
+- A win is shown once it has been saved, which is within a few seconds of the day's end if the server
+  can write. Until then the winner is still `escaped`, but a step on the new day can't draw.
 - An explorer starts on a random square that isn't a stream or the treasure, and feels it at once.
   Starting on a trapdoor, or landing on one from its twin, doesn't spring it.
 - A stream that ends on a trapdoor drops the explorer through it.

@@ -117,11 +117,13 @@ so it doesn't rule out a panic, and it takes the server's libraries on trust.
   quota, or the walker is out. The `steps_left` that's shown is only tested.
 - **The earlier escape wins.** An explorer has a day of escape just if their steps have brought the
   treasure to the exit. It's the day of that last step, and it never changes. The earlier day wins, the
-  other player is told that they lost, and the same day is a draw. That days are counted from the
-  second maze, by the server's clock, is only tested.
+  other player is told that they lost, and the same day is a draw. A result that has been told never
+  changes, whatever the clock does. That days are counted from the second maze, by the server's clock,
+  and that the server declares a win when its day ends, are only tested.
 - **A duel only goes forward.** On every route, only its players change a duel, and once its race has
-  begun, its mazes stay as they are and no step is taken back. Those are checked on every write too.
-  That a guest needs the right invitation is only tested.
+  begun, its mazes stay as they are and no step is taken back. Those are checked on every write too,
+  including the server's own, which declares a win in a player's name. That a guest needs the right
+  invitation is only tested.
 
 Checked at run time, and not proved: that a member has at most 200 duels.
 

@@ -3,7 +3,7 @@
 import error
 import server/http { SignedIn }
 import server/private_rows { Private }
-import server/saved_state { Tx }
+import server/saved_state { Operator, Tx }
 import ./duel { Duel, Player, Terms, View }
 import ./race { Findings }
 import ./sides { Side }
@@ -63,6 +63,14 @@ pub fn leave_duel(edit state: State, tx: Tx, id: Str) {
   claim is_fair_change(tx.user_id, id, (old state).duels.row(id), state.duels.row(id))
 
   _ = change_duel(edit state, tx, id, (duel, side) => duel.leave(side))
+}
+
+// Saves a win whose day has ended. Only a player can change a duel, so this acts for one.
+pub fn settle_duel(edit state: State, edit tx: Tx, operator: Operator, id: Str) {
+  seats = open(state.duels.get(id) else panic("a duel that's due is there")).seats
+  player = seats.host else seats.guest else panic("a deserted duel isn't kept")
+  tx.act_for(operator, player.id)
+  _ = change_duel(edit state, tx, id, (duel, _) => duel.settle(tx.now))
 }
 
 // Takes a removed member out of all their duels. The library calls it as that member.

@@ -164,6 +164,16 @@ pub fn Duel.give(edit self, giver: Side, gift: Gift) {
   race.give(giver, gift)
 }
 
+pub fn Duel.settles_at(self) -> Moment? { @race()?.settles_at() }
+
+pub fn Duel.settle(edit self, now: Moment) {
+  claim every side in Side.all { @follows(old self, side) }
+  claim @seats == old @seats
+
+  edit race = @race() else panic("only a race is due to be settled")
+  race.settle(now)
+}
+
 // Whether the terms are still those of `earlier`, and any race there has only gone forward.
 pub fn Duel.follows(self, earlier: Duel, actor: Side) -> Bool {
   if @terms != earlier.terms { return false }

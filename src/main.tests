@@ -208,6 +208,24 @@ test "a win that has been shown outlasts a clock that's set back" with scenarios
   })
 }
 
+test "a win is settled after a stop over the day's end, whoever is still in the duel"
+    with scenarios {
+  with_server(() => {
+    players = [sign_up("ann"), sign_up("bo")]
+    duel = start_race(players[0], players[1], one_day_terms)
+    (winner, stayer) = (each(0, 1), each(0, 1))
+    _ = walk(players[winner], duel, "nwwsee")
+    expect players[1 - stayer].delete(duel).status() == 204
+
+    kill()
+    wait(day * 3)
+    start([])
+    wait(5s)
+    expect players[stayer].get(duel).text_at("race.outcome")
+      == if stayer == winner { "won" } else { "lost" }
+  })
+}
+
 test "each explores the other's maze, once both are in" with scenarios {
   with_server(() => {
     (ann, bo) = (sign_up("ann"), sign_up("bo"))

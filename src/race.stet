@@ -34,7 +34,8 @@ data Explorer {
   escaped_on: Day? = none,
 }
 
-// `latest_day` is the day of the last step. It keeps a clock that's set back from undoing a day.
+// `latest_day` is the last day that a step or `settle` has recorded. The days before it are over
+// for good, even if the clock is set back.
 pub type Race { began: Moment, latest_day: Day, explorers: Pair<Explorer> }
   // Nobody has taken more steps than they've been given.
   claim every side in Side.all { is_within_allowance(@explorers.of(side), @latest_day) }
@@ -107,6 +108,8 @@ fn Race.day_at(self, now: Moment) -> Day {
 
   max(@latest_day, 1 + (now - @began).ms() / (24h).ms())
 }
+
+fn Race.end_of(self, day: Day) -> Moment { @began + 24h * day }
 
 // Steps that weren't used on earlier days are still there.
 fn Explorer.steps_left(self, today: Day) -> Int {
@@ -211,7 +214,26 @@ pub fn Race.give(edit self, giver: Side, gift: Gift) {
   @explorers.of(giver.rival()) = rival
 }
 
-// Whether `actor` could have brought the race here from `earlier`, by walking and by giving steps.
+// When the rival's chance to draw ends, if one player is out and hasn't won yet.
+pub fn Race.settles_at(self) -> Moment? {
+  is_pending = Side.all.any(side => @outcome(side) is :escaped)
+  if is_pending { @end_of(@latest_day) } else { none }
+}
+
+// Records today, which turns an escape on an earlier day into a win.
+pub fn Race.settle(edit self, now: Moment) {
+  claim identical(self, Race { ..old self, latest_day: (old self).day_at(now) })
+
+  // This leaves out `due` itself, which is clamped if it would be after the last Moment.
+  claim if (old self).settles_at() is some(due) and now != due {
+    (@settles_at() is none) == (now > due)
+  }
+
+  @latest_day = @day_at(now)
+}
+
+// Whether `actor` could have brought the race here from `earlier`, by walking, by giving steps and
+// by letting days pass.
 pub fn Race.follows(self, earlier: Race, actor: Side) -> Bool {
   (own, own_before) = (@explorers.of(actor), earlier.explorers.of(actor))
   (rival, rival_before) = (@explorers.of(actor.rival()), earlier.explorers.of(actor.rival()))
@@ -246,6 +268,12 @@ fn outcome(own_escape: Day?, rival_escape: Day?, today: Day) -> Outcome {
   }
 }
 
+// This goes by the recorded day. The clock can go back, and can be ahead of a step that's still
+// being saved, so a win that rested on it could turn into a draw.
+fn Race.outcome(self, side: Side) -> Outcome {
+  outcome(@explorers.of(side).escaped_on, @explorers.of(side.rival()).escaped_on, @latest_day)
+}
+
 // The two players are told the same story, and the one who gets out first wins.
 pub proof fn outcomes_are_fair(ann: Day?, bo: Day?, today: Day) {
   claim (outcome(ann, bo, today) is :won) == (outcome(bo, ann, today) is :lost)
@@ -269,9 +297,9 @@ pub data Standing {
 pub fn Race.standing(self, side: Side, now: Moment) -> Standing {
   (own, rival, today) = (@explorers.of(side), @explorers.of(side.rival()), @day_at(now))
   Standing {
-    outcome: outcome(own.escaped_on, rival.escaped_on, today),
+    outcome: @outcome(side),
     day: today,
-    next_day_at: @began + 24h * today,
+    next_day_at: @end_of(today),
     steps_taken: own.steps.size,
     steps_left: own.steps_left(today),
     gifted_steps: own.gifted_steps,
@@ -288,8 +316,13 @@ pub proof fn standings_are_fair(race: Race, side: Side, now: Moment) {
   spec told = race.standing(side, now).outcome
   claim (told is :won) == (race.standing(side.rival(), now).outcome is :lost)
   claim (told is :won)
-    == (own.escaped_on is some(day) and day < (rival.escaped_on else race.day_at(now)))
+    == (own.escaped_on is some(day) and day < (rival.escaped_on else race.latest_day))
   claim (told is :drawn) == (own.escaped_on is not none and own.escaped_on == rival.escaped_on)
+
+  // Whoever is waiting for their result has a time at which they'll get it.
+  claim if told is :escaped {
+    own.escaped_on is some(day) and race.settles_at() == race.began + 24h * day
+  }
 
   // Nobody wins or draws without bringing out the treasure, or loses to a rival who hasn't.
   claim if told is :won | :drawn | :escaped { own.progress(own.steps).has_escaped }

@@ -41,9 +41,17 @@ test "the first one out wins at the end of that day, and the other may still fin
   expect race.send(:guest, "nesew", 1) == "4"
   expect race.send(:guest, "w", 1) == "escaped"
   expect race.outcomes(1) == [:exploring, :escaped]
-  expect race.outcomes(2) == [:lost, :won]
+  expect race.settles_at() == on_day(2)
+  race.settle(on_day(2))
+  expect race.outcomes(2) == [:lost, :won] and race.settles_at() is none
   expect race.send(:host, "nese", 2) == "4"
   expect race.outcomes(2) == [:lost, :won]
+}
+
+test "a step on the next day is too late to draw, even if the win hasn't been settled yet" {
+  var race = new_race(5)
+  expect race.send(:guest, "nese", 1) == "4" and race.send(:host, "nese", 2) == "4"
+  expect race.outcomes(2) == [:lost, :won] and race.settles_at() is none
 }
 
 test "getting out on the same day is a draw" {

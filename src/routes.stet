@@ -2,6 +2,7 @@
 import codec
 import json { Json }
 import server/http { Created, Reply, Request, Response, SignedIn }
+import server/jobs
 import server/verbs { Verbs }
 import ./access
 import ./drawing
@@ -24,6 +25,14 @@ pub fn add_routes(edit router: http.Router<Text>) {
   router.write("POST /duels/:id/steps", take_steps)
   router.read("GET /duels/:id/notebook", show_notebook)
   router.write("POST /duels/:id/gifts", give_steps)
+
+  database.background(edit router, operator => {
+    jobs.when_due(
+      database,
+      state => state.duels.times(it => it.settles),
+      (state, tx, id) => access.settle_duel(edit state, edit tx, operator, id),
+    )
+  })
 }
 
 fn start_duel(caller: SignedIn<Text>, request: Request, terms: Terms) -> Response {

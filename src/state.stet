@@ -6,7 +6,11 @@ import server/store
 import ./duel { Duel }
 import ./sides { Side }
 
-pub data DuelIndexes { player: store.Index<Text>, invitation: store.Index<Text> }
+pub data DuelIndexes {
+  player: store.Index<Text>,
+  invitation: store.Index<Text>,
+  settles: store.Due,
+}
 
 pub DuelIndexes is store.Indexes<Text, Private<Duel>> {
   fn add_keys(edit self, _id: Text, stored: Private<Duel>) {
@@ -17,6 +21,7 @@ pub DuelIndexes is store.Indexes<Text, Private<Duel>> {
 
     invitation = stored.read_for_index(@invitation).invitation
     if invitation is some(code) { @invitation.add_unique(code) }
+    @settles.add(stored.read_for_index(@settles).settles_at())
   }
 }
 

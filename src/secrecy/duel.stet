@@ -92,3 +92,20 @@ pub fn give_keeps_secrets(edit a: Duel, edit b: Duel, side: Side, gift: Gift) ->
   (by_a, by_b) = (told(() => a.give(side, gift)), told(() => b.give(side, gift)))
   proof_only(if (old a).looks_like(old b, side) { identical(by_a, by_b) and a.looks_like(b, side) })
 }
+
+pub fn settling_keeps_secrets(
+  edit a: Duel,
+  edit b: Duel,
+  side: Side,
+  now: Moment,
+) -> ProofOnly<Bool> {
+  claim result
+
+  a.settle(now)
+  b.settle(now)
+  proof_only(
+    if (old a).looks_like(old b, side) {
+      (old a).settles_at() == (old b).settles_at() and a.looks_like(b, side)
+    }
+  )
+}
