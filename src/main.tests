@@ -343,6 +343,20 @@ test "whatever fails, an acknowledged step is kept and a retry doesn't take it t
   })
 }
 
+test "steps that are retried after a day on a plane aren't taken twice" with scenarios {
+  with_server(() => {
+    ann = sign_up("ann")
+    duel = start_race(ann, sign_up("bo"))
+    keyed = ann.with_header("idempotency-key", "k")
+    first = walk(keyed, duel, "nn")
+
+    wait(26h)
+    retry = walk(keyed, duel, "nn")
+    expect ann.get(duel).int_at("race.steps_taken") == 2
+    expect retry.body == first.body
+  })
+}
+
 // The two mazes differ only in the wall between the first two columns, and Bo only walks south.
 test "Bo can't tell which maze Ann has built, except by walking into the difference"
     with scenarios {
