@@ -489,6 +489,52 @@ test "to a stranger, or a player who has left, a duel is like one that doesn't e
   })
 }
 
+test "however late any write of the game is retried, it isn't done again" with scenarios {
+  with_server(() => {
+    (ann, bo) = (sign_up("ann"), sign_up("bo"))
+    (building, racing, left) =
+      (pair_up(bo, ann, small_terms), start_race(bo, ann), start_race(bo, ann))
+    invitation = bo.post("/duels", small_terms).text_at("invitation")
+    writes: List<(Text, Text, Text, Text)> = [
+      ("POST", "/duels", "", small_terms),
+      ("POST", "/invitations/accept", "", json.object().put("invitation", invitation).finish()),
+      ("PUT", "/duels/:id/maze", building, json.object().put("drawing", plain_room()).finish()),
+      ("POST", "/duels/:id/steps", racing, `{"steps":["north"]}`),
+      ("POST", "/duels/:id/gifts", racing, `{"steps":1}`),
+      ("DELETE", "/duels/:id", left, ""),
+    ]
+
+    routes = scenarios.served_routes()
+      .filter(it => it.0 != "GET" and it.1 is not "/join" | "/login" | "/logout" | "/me")
+    expect Set.of(routes) == Set.of(writes.map(it => (it.0, it.1)))
+
+    calls = writes.map(((method, route, duel, body)) => {
+      ann.with_header("idempotency-key", route)
+        .new_request(method, route.replace("/duels/:id", duel), body)
+    })
+
+    firsts = calls.map(call => call.send())
+    expect firsts.map(it => it.status()) == [201, 200, 200, 200, 200, 204]
+    expect submit(ann, building, open_room("T       W", "        X")).status() == 200
+    saved = scenarios.stored_rows("duels")
+
+    delay = each(1h, 26h, day * 7, day * 30 - 1m, day * 30 + 1m)
+    wait(delay)
+    kill()
+    start([])
+    for at, call in calls {
+      retry = call.send()
+      if delay < day * 30 {
+        expect retry.status() == firsts[at].status() and retry.body == firsts[at].body
+      } else {
+        expect retry.status() == 401  // Ann's login has ended.
+      }
+    }
+
+    expect scenarios.stored_rows("duels") == saved
+  })
+}
+
 // Creates one family. The tests that use it find each route by themselves.
 fn set_up_customer(name: Str) -> Customer {
   (parent, child, spare) = (sign_up(name), sign_up("little{name}"), log_in(name))
