@@ -88,8 +88,8 @@ you haven't tried. These are two fragments, before a landmark has joined them:
 
 A `status` is `waiting_for_your_maze`, `waiting_for_rival`, `racing` or `abandoned`. An `outcome` is
 `exploring`, `escaped` (your rival has the rest of the day to draw), `won`, `drawn` or `lost`. A
-refusal has an `error` code and a `message`. Send an `idempotency-key` header to make a retry safe.
-NOTES.md has the finer rules.
+refusal has an `error` code and a `message`. Send an `idempotency-key` header to make a retry safe for
+30 days, which is as long as a login lasts. NOTES.md has the finer rules.
 
 ## What's proved, and what isn't
 

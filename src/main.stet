@@ -5,6 +5,7 @@
 // - An explorer gets stuck. A race takes only a Maze, whose claims rule that out.
 // - A notebook shows what wasn't felt, or guesses at a join. An Expedition's claims rule that out.
 // - Someone takes steps that they weren't given. A Race's claim rules that out.
+// - A retry takes a step twice. Its idempotency key outlasts the login that it was sent with.
 // - A player learns what they haven't felt. secrecy/duel.stet proves that no answer depends on it.
 // - Someone wins without getting out first. A Race's claims and `standings_are_fair` rule that out.
 // - A result is taken back. None is told until it's saved, and `results_are_final` rules that out.
@@ -50,9 +51,13 @@ fn main() {
     logged_params: ["id"],  // The log shows each write's :id, so it mustn't be a secret.
   }
 
+  // A traveler may retry a write days later, so its key is kept for as long as a login lasts.
+  logins = members.Options { lifetime: 24h * 30 }
+  store_options = saved_state.Options { members: logins, idempotency_key_ttl: logins.lifetime }
+
   // Check the settings first, since opening the data may upgrade it, and that can't be undone.
   http_config.validate(host)
-  with saved_state.Store = database.open() {
+  with saved_state.Store = database.open(store_options) {
     // Up to four cores serve requests. They share what's provided above, and each has its own
     // copy of anything that's created inside this call.
     cores.each(config.core_count(port), _ => {
