@@ -317,6 +317,23 @@ test "deleting an account takes its name out of the rival's duel" with scenarios
   })
 }
 
+test "once an account is deleted, its invitation is dead and its maze begins no race"
+    with scenarios {
+  with_server(() => {
+    (ann, bo) = (sign_up("ann"), sign_up("bo"))
+    invitation = ann.post("/duels", small_terms).text_at("invitation")
+    duel = pair_up(ann, bo, small_terms)
+    _ = submit(ann, duel, plain_room())
+
+    expect ann.delete("/me").status() == 204
+    if each(true, false) {
+      expect accept(bo, invitation).status() == 404
+    } else {
+      expect submit(bo, duel, plain_room()).text_at("status") == "abandoned"
+    }
+  })
+}
+
 test "steps that are sent at once never overdraw the day, or undo the rival's" with scenarios {
   with_server(() => {
     players = [sign_up("ann"), sign_up("bo")]
