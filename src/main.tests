@@ -306,14 +306,27 @@ test "leaving before the race abandons it, and ends the invitation" with scenari
   })
 }
 
-test "deleting an account takes its name out of the rival's duel" with scenarios {
+test "when deleting an account is answered, it's out of every duel, at any stage" with scenarios {
   with_server(() => {
     (annika, bo) = (sign_up("annika"), sign_up("bo"))
-    duel = start_race(annika, bo)
-    expect bo.get(duel).contains("annika")
+    races = [(annika, bo), (bo, annika)].map(((host, guest)) => {
+      _ = pair_up(host, guest, small_terms)
+      for builder in [host, guest] {
+        _ = submit(builder, pair_up(host, guest, small_terms), plain_room())
+      }
+
+      start_race(host, guest)
+    })
+
+    expect bo.get("/duels").body.count("annika") == 8
     expect annika.delete("/me").status() == 204
-    expect scenarios.becomes_true(5m, () => not bo.get(duel).contains("annika"))
-    expect walk(bo, duel, "n").status() == 200
+    at_once = bo.get("/duels")
+    expect at_once.int_at("duels.size") == 8 and not at_once.contains("annika")
+    expect at_once.body.count("abandoned") == 6
+
+    wait(1h)
+    expect bo.get("/duels").body == at_once.body
+    for duel in races { expect walk(bo, duel, "n").status() == 200 }
   })
 }
 
