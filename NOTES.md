@@ -45,6 +45,8 @@ The spec is a short brief. These are the readings that its owner is likeliest to
 - An invitation works once, and lasts until its host leaves.
 - Leaving a duel, or deleting the account, doesn't end a race: the rival plays on, and still has to
   get out to win. Before the race, it abandons the duel. A duel is deleted once both have left.
+- Deleting an account leaves all its duels at once. If the server's memory is full, a member who has
+  dozens of them may get 507, and has to leave some first.
 - A retry gets its first reply as it was then, even if that names a rival who has since left. Each new
   request needs a new key, and a member may use 100,000 keys in 30 days.
 - Quotas: 200 duels for a member, and in one duel 5,000 steps and 5,000 gifted steps for an explorer.

@@ -127,5 +127,6 @@ so it doesn't rule out a panic, and it takes the server's libraries on trust.
 
 Checked at run time, and not proved: that a member has at most 200 duels.
 
-Only tested: signing in, that outsiders see nothing of a duel, that requests sent at once don't undo
-each other, and that a crash or a retry neither loses an acknowledged step nor takes it twice.
+Only tested: signing in, that outsiders see nothing of a duel, that a deleted account is out of its
+duels at once, that requests sent at once don't undo each other, and that a crash or a retry neither
+loses an acknowledged step nor takes it twice.

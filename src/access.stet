@@ -73,7 +73,7 @@ pub fn settle_duel(edit state: State, edit tx: Tx, operator: Operator, id: Str) 
   _ = change_duel(edit state, tx, id, (duel, _) => duel.settle(tx.now))
 }
 
-// Takes a removed member out of all their duels. The library calls it as that member.
+// Takes the member that the change is for out of all their duels, as their account is removed.
 pub fn remove_member(edit state: State, edit tx: Tx, _member_id: Str) {
   claim tx.user_id == old tx.user_id
   claim every id: Text {

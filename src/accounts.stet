@@ -16,6 +16,7 @@ pub fn add_routes(edit router: http.Router<Text>) {
     group.write("DELETE /me", leave)
   })
 
+  // This also deletes the replies that were kept for a removed member's retries.
   members.on_removed(edit router, database, access.remove_member)
 }
 
@@ -35,5 +36,12 @@ fn log_out(caller: SignedIn<Text>, request: Request) -> Response {
 // Ten minutes after logging in, a member has to send their password to do this.
 fn leave(caller: SignedIn<Text>, request: Request) -> Response {
   password = account.password_if_sent(request)
-  members.delete_account(request, caller, password, database, password_grace: 600s)
+  members.confirm_caller(request, caller, password, database, grace: 600s)
+
+  // These are one change, so that nobody can join or race a member who has gone.
+  database.write(request, caller, (state, tx) => {
+    access.remove_member(edit state, edit tx, caller.id)
+    members.remove_account(edit tx, caller.id, members.as_self(), database)
+    http.empty(204)
+  })
 }

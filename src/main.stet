@@ -9,6 +9,7 @@
 // - A player learns what they haven't felt. secrecy/duel.stet proves that no answer depends on it.
 // - Someone wins without getting out first. A Race's claims and `standings_are_fair` rule that out.
 // - A result is taken back. None is told until it's saved, and `results_are_final` rules that out.
+// - Someone joins or races a deleted member. The change that deletes one also empties their seats.
 // - An outsider sees a duel. Only access.stet can open one, by the claim below.
 // - An outsider changes a duel, or a player rewrites one. `State.rules` refuses both, and it's
 //   proved that no route tries.
