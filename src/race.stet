@@ -349,6 +349,12 @@ pub proof fn results_are_final(
 pub data Findings { notebook: Notebook, journal: List<Entry>, has_treasure: Bool }
 
 pub fn Race.findings(self, side: Side) -> Findings {
+  // They're those of this player's own walk, so an Expedition's claims are true of them.
+  claim @explorers.of(side).expedition(@explorers.of(side).steps) is some(walked)
+    and identical(result.notebook, walked.notebook)
+    and result.journal == walked.journal
+    and result.has_treasure == walked.progress().has_treasure
+
   expedition = @explorers.of(side).replay()
   Findings {
     notebook: expedition.notebook,
