@@ -11,6 +11,16 @@ The spec is a short brief. These are the readings that its owner is likeliest to
   nobody can give them to themselves.
 - **Does anything but a landmark join fragments?** No, even where a clever player could work out the
   fit, as after falling through the same trapdoor twice.
+- **What should happen after 5,000 steps?** The explorer can't move again, though `steps_left` goes on
+  growing, and if both get there the race never ends. That takes 1,000 days on the default terms, but
+  one with the most gifts. It could end the race, or `steps_left` could stop at the quota.
+- **Should a clock that ran ahead be forgiven?** It isn't. A step or a win that's saved while it's 20
+  days fast moves that race on by 20 days for good. Both players get those days' steps, and two escapes
+  in the next 20 real days are a draw. Going back would undo days that players have been told of.
+- **Does a reply's timing need hiding?** It isn't hidden. Over 1,500 tries on one machine, a write took
+  about 2% longer in a maze that was mostly streams than in an empty one. Replies could be padded.
+- **May anyone sign up?** Yes, up to 600 accounts an hour from one address, each with its own quotas.
+  So strangers could fill the server's memory, and stop everyone's play. Joining could need a code.
 
 ## Rules that must always hold
 

@@ -94,18 +94,19 @@ refusal has an `error` code and a `message`. Send an `idempotency-key` header to
 ## What's proved, and what isn't
 
 Each item says what's proved, and then where that proof stops. A proof covers the calls that return,
-so it doesn't rule out a panic, and it takes the server's libraries on trust.
+so it doesn't rule out a panic, and it takes the server's libraries on trust. That the drawing, steps
+or gift in a request reach the proved code unchanged is only tested.
 
 - **A step goes as drawn.** A maze has the symbols and walls of its drawing, and a step ends just where
-  those walls, arrows and trapdoors say. That the route passes on the drawing that was sent, and that
-  a stray character is refused, are only tested.
+  those walls, arrows and trapdoors say. That a stray character is refused is only tested.
 - **Nobody gets stuck.** In an accepted maze, such steps lead to the treasure and the exit from every
-  dry square, and an explorer is always on a dry square. That no fair maze is refused is only tested.
+  dry square, and an explorer is always on a dry square. The quota of 5,000 steps can still end a walk.
+  That no fair maze is refused is only tested.
 - **The start is random.** One draw picks it from all the dry squares but the treasure's, each listed
   once. That the race then begins there, with a separate draw for each player, is only tested.
 - **A notebook is true.** Every mark was felt by its explorer, is true of the maze, and is in the right
   place in its fragment. A join is right in every maze that could have felt the same. That nothing felt
-  is left out, that a shared landmark always joins, and the stories, JSON and sketches, are only tested.
+  is left out, that a shared landmark always joins, and the journal, JSON and sketches, are only tested.
 - **You learn only by walking.** If your steps would have felt the same in another maze, or from
   another start, the duel gives you the same standing, notebook, journal and refusals. Nor do those
   depend on where your rival is, until they're out. The proofs are in src/secrecy/, and say nothing of
