@@ -12,8 +12,8 @@ The spec is a short brief. These are the readings that its owner is likeliest to
 - **Does anything but a landmark join fragments?** No, even where a clever player could work out the
   fit, as after falling through the same trapdoor twice.
 - **What should happen after 5,000 steps?** The explorer can't move again, though `steps_left` goes on
-  growing, and if both get there the race never ends. That takes 1,000 days on the default terms, but
-  one with the most gifts. It could end the race, or `steps_left` could stop at the quota.
+  growing, and if both get there the race never ends. That takes 1,000 days on the default terms, or
+  a single day with enough gifts. The quota could end the race, or `steps_left` could stop at it.
 - **Should a clock that ran ahead be forgiven?** It isn't. A step or a win that's saved while it's 20
   days fast moves that race on by 20 days for good. Both players get those days' steps, and two escapes
   in the next 20 real days are a draw. Going back would undo days that players have been told of.
