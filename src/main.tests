@@ -281,6 +281,79 @@ test "the child can have extra steps each day, and be given more" with scenarios
   })
 }
 
+// Begins a race in a maze of two squares by two. From any start, "nwse" gets out on its last step.
+fn start_tiny_race(host: TestClient, guest: TestClient, steps_per_day: Int) -> Text {
+  duel = pair_up(host, guest, `{"width":2,"height":2,"steps_per_day":` + "{steps_per_day}}")
+  maze: List<Text> = ["+---+---+", "| T     |", "+   +   +", "|     X |", "+---+---+"]
+  for player in [host, guest] { expect submit(player, duel, maze).status() == 200 }
+  duel
+}
+
+fn expect_steps_left(player: TestClient, duel: Str, left: Int) {
+  expect player.get(duel).int_at("race.steps_left") == left
+  expect player.get("/duels").int_at("duels.0.race.steps_left") == left
+}
+
+fn expect_conflict(reply: Reply, code: Str) {
+  expect reply.status() == 409 and reply.text_at("error") == code
+}
+
+test "the steps that are shown stop at the quota, which doesn't end the race" with scenarios {
+  with_server(() => {
+    (host, guest) = (sign_up("ann"), sign_up("bo"))
+    duel = start_tiny_race(host, guest, steps_per_day: 50)
+    for _ in 0..100 {
+      expect host.post("{duel}/gifts", `{"steps":50}`).status() == 200
+    }
+
+    expect_steps_left(guest, duel, 5_000)
+
+    for _ in 0..49 { expect walk(guest, duel, "n".repeat(100)).status() == 200 }
+    expect walk(guest, duel, "n".repeat(90)).int_at("race.steps_left") == 10
+    expect_conflict(walk(guest, duel, "n".repeat(11)), "journal_full")
+    too_many = walk(guest, duel, "n".repeat(61))
+    expect_conflict(too_many, "too_many_steps")
+    expect too_many.contains("you have 10 left")
+    expect guest.get(duel).int_at("race.steps_taken") == 4_990
+    expect_steps_left(guest, duel, 10)
+
+    last = walk(guest, duel, "n".repeat(10))
+    expect last.int_at("race.steps_left") == 0 and last.text_at("race.outcome") == "exploring"
+    wait(day)
+    expect_steps_left(guest, duel, 0)
+    expect_conflict(walk(guest, duel, "n"), "journal_full")
+
+    expect_steps_left(host, duel, 100)
+    out = walk(host, duel, "nwse")
+    expect out.int_at("race.steps_taken") == 4 and out.int_at("race.steps_left") == 0
+    expect out.text_at("race.outcome") == "escaped"
+    wait(day + 5s)
+    expect [host, guest].map(it => it.get(duel).text_at("race.outcome")) == ["won", "lost"]
+    for player in [host, guest] { expect_steps_left(player, duel, 0) }
+  })
+}
+
+test "an explorer who is out is shown no steps" with scenarios {
+  with_server(() => {
+    ann = sign_up("ann")
+    duel = start_tiny_race(ann, sign_up("bo"), steps_per_day: 50)
+    expect walk(ann, duel, "nwse").int_at("race.steps_left") == 0
+    expect_conflict(walk(ann, duel, "n"), "escaped")
+  })
+}
+
+test "steps that carry over are shown, and can all be taken" with scenarios {
+  with_server(() => {
+    ann = sign_up("ann")
+    duel = start_tiny_race(ann, sign_up("bo"), steps_per_day: 5)
+    expect walk(ann, duel, "nn").int_at("race.steps_left") == 3
+    wait(day)
+    expect_steps_left(ann, duel, 8)
+    expect_conflict(walk(ann, duel, "n".repeat(9)), "too_many_steps")
+    expect walk(ann, duel, "n".repeat(8)).int_at("steps.size") == 8
+  })
+}
+
 test "a race goes on for the player who stays" with scenarios {
   with_server(() => {
     (ann, bo) = (sign_up("ann"), sign_up("bo"))
