@@ -131,6 +131,14 @@ pub fn Race.walk(edit self, side: Side, steps: [Direction], now: Moment) -> List
 
   claim if succeeds { @is_after_walk(old self, side, steps, result) }
 
+  // A player can take as many steps as they're told, in one list or several, and never one more.
+  spec told = (old self).standing(side, now).steps_left
+  claim told >= 0 and if not steps.is_empty() { succeeds == (steps.size <= told) }
+  claim if succeeds {
+    @standing(side, now).steps_left
+      == if @explorers.of(side).escaped_on is none { told - steps.size } else { 0 }
+  }
+
   today = @day_at(now)
   var explorer = copy @explorers.of(side)
   explorer.check_may_take(steps.size, today)
@@ -343,6 +351,18 @@ pub proof fn results_are_final(
 
   spec told = earlier.standing(side, then).outcome
   claim if told is :won | :drawn | :lost { later.standing(side, now).outcome == told }
+}
+
+// Neither waiting nor anything that the rival does takes away steps that a player was told of.
+pub proof fn told_steps_are_kept(
+  earlier: Race,
+  later: Race,
+  side: Side,
+  then: Moment,
+  now: Moment,
+) {
+  require later.follows(earlier, side.rival()) and then <= now
+  claim later.standing(side, now).steps_left >= earlier.standing(side, then).steps_left
 }
 
 // All that one player has found out about the maze that they're in.
