@@ -11,9 +11,6 @@ The spec is a short brief. These are the readings that its owner is likeliest to
   nobody can give them to themselves.
 - **Does anything but a landmark join fragments?** No, even where a clever player could work out the
   fit, as after falling through the same trapdoor twice.
-- **What should happen after 5,000 steps?** The explorer can't move again, though `steps_left` goes on
-  growing, and if both get there the race never ends. That takes 1,000 days on the default terms, or
-  a single day with enough gifts. The quota could end the race, or `steps_left` could stop at it.
 - **Should a clock that ran ahead be forgiven?** It isn't. A step or a win that's saved while it's 20
   days fast moves that race on by 20 days for good. Both players get those days' steps, and two escapes
   in the next 20 real days are a draw. Going back would undo days that players have been told of.
@@ -33,6 +30,7 @@ The spec is a short brief. These are the readings that its owner is likeliest to
 6. Once a duel has begun, its mazes don't change, and no step is lost or taken back.
 7. We never both win, and whoever gets out on an earlier day never loses.
 8. Once I'm told that I've won, drawn or lost, that never changes.
+9. I can take as many steps as I'm told that I have left, unless I get out first, and never one more.
 
 ## Other rules
 
@@ -60,4 +58,7 @@ The spec is a short brief. These are the readings that its owner is likeliest to
 - A retry gets its first reply as it was then, even if that names a rival who has since left. Each new
   request needs a new key, and a member may use 100,000 keys in 30 days.
 - Quotas: 200 duels for a member, and in one duel 5,000 steps and 5,000 gifted steps for an explorer.
-  One who has taken 5,000 steps can take no more, whatever `steps_left` says.
+- The quota of steps doesn't end a race. The rival plays on, and if both reach it the race stays
+  undecided.
+- A list that's longer than the days and gifts allow gets `too_many_steps`, which says how many steps
+  are left. One that only passes the quota gets `journal_full`.

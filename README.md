@@ -87,9 +87,12 @@ you haven't tried. These are two fragments, before a landmark has joined them:
 | `DELETE /duels/:id` | Leaves the duel |
 
 A `status` is `waiting_for_your_maze`, `waiting_for_rival`, `racing` or `abandoned`. An `outcome` is
-`exploring`, `escaped` (your rival has the rest of the day to draw), `won`, `drawn` or `lost`. A
-refusal has an `error` code and a `message`. Send an `idempotency-key` header to make a retry safe for
-30 days, which is as long as a login lasts. NOTES.md has the finer rules.
+`exploring`, `escaped` (your rival has the rest of the day to draw), `won`, `drawn` or `lost`.
+`steps_left` is how many steps you could take now: what your days and gifts leave you, but no more than
+the quota of 5,000 leaves you, and 0 once you're out.
+
+A refusal has an `error` code and a `message`. Send an `idempotency-key` header to make a retry safe
+for 30 days, which is as long as a login lasts. NOTES.md has the finer rules.
 
 ## What's proved, and what isn't
 
@@ -115,7 +118,11 @@ or gift in a request reach the proved code unchanged is only tested.
 - **Steps are rationed.** Each player explores the other's maze, with the daily allowance that the
   terms give them. Nobody has taken more steps than that and their gifts add up to, and neither walking
   nor giving adds to your own gifts. A race refuses a walk only if it's over that allowance or the
-  quota, or the walker is out. The `steps_left` that's shown is only tested.
+  quota, or the walker is out.
+- **You can take the steps that you're told of.** A race accepts a list of steps just if it's no longer
+  than your `steps_left` at that moment. The number then falls by as many, or to 0 if you get out. It's
+  never negative, and neither your rival nor a clock that goes forward can lower it. That replies and
+  refusals carry this same number is only tested.
 - **The earlier escape wins.** An explorer has a day of escape just if their steps have brought the
   treasure to the exit. It's the day of that last step, and it never changes. The earlier day wins, the
   other player is told that they lost, and the same day is a draw. A result that has been told never

@@ -5,6 +5,7 @@
 // - An explorer gets stuck. A race takes only a Maze, whose claims rule that out.
 // - A notebook shows what wasn't felt, or guesses at a join. An Expedition's claims rule that out.
 // - Someone takes steps that they weren't given. A Race's claim rules that out.
+// - Someone is shown steps that they can't take. The claims of `Race.walk` rule that out.
 // - A retry takes a step twice. Its idempotency key outlasts the login that it was sent with.
 // - A player learns what they haven't felt. secrecy/duel.stet proves that no answer depends on it.
 // - Someone wins without getting out first. A Race's claims and `standings_are_fair` rule that out.

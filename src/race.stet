@@ -37,8 +37,9 @@ data Explorer {
 // `latest_day` is the last day that a step or `settle` has recorded. The days before it are over
 // for good, even if the clock is set back.
 pub type Race { began: Moment, latest_day: Day, explorers: Pair<Explorer> }
-  // Nobody has taken more steps than they've been given.
+  // Nobody has taken more steps than they've been given, or than the quota.
   claim every side in Side.all { is_within_allowance(@explorers.of(side), @latest_day) }
+  claim every side in Side.all { @explorers.of(side).steps.size <= 5_000 }
   // Each began on a square that `nobody_gets_stuck` covers.
   claim every side in Side.all {
     @explorers.of(side).maze.layout.plan.is_dry(@explorers.of(side).start)
@@ -112,8 +113,14 @@ fn Race.day_at(self, now: Moment) -> Day {
 fn Race.end_of(self, day: Day) -> Moment { @began + 24h * day }
 
 // Steps that weren't used on earlier days are still there.
-fn Explorer.steps_left(self, today: Day) -> Int {
+fn Explorer.unused_allowance(self, today: Day) -> Int {
   today * @steps_per_day + @gifted_steps - @steps.size
+}
+
+// How many steps they could take now.
+fn Explorer.steps_left(self, today: Day) -> Int {
+  if @escaped_on is not none { return 0 }
+  min(@unused_allowance(today), max_steps - @steps.size)
 }
 
 // Takes these steps, or none if there aren't enough left. Any that follow an escape are dropped.
@@ -194,8 +201,8 @@ spec fn has_taken(explorer: Explorer, before: Explorer, steps: [Direction], take
 
 fn Explorer.check_may_take(self, count: Size, today: Day) {
   if @escaped_on is not none { fail error.conflict("You're already out.", code: "escaped") }
-  left = @steps_left(today)
-  if count > left {
+  if count > @unused_allowance(today) {
+    left = @steps_left(today)
     fail error.conflict("That's too many steps: you have {left} left.", code: "too_many_steps")
   }
 

@@ -33,7 +33,8 @@ test "new steps come every 24 hours, and unused ones are kept" {
   expect race.standing(:host, on_day(2) - 1ms).steps_left == 3
   expect race.standing(:host, on_day(2) - 1ms).next_day_at == on_day(2)
   expect race.standing(:host, on_day(2)).steps_left == 6
-  expect race.standing(:host, on_day(1_000_000)).steps_left == 3_000_000
+  expect race.standing(:host, on_day(1_666)).steps_left == 4_998
+  expect race.standing(:host, on_day(1_000_000)).steps_left == 5_000
 }
 
 test "the first one out wins at the end of that day, and the other may still finish" {
@@ -71,6 +72,19 @@ test "a journal fills up" {
   var race = new_race(100)
   expect race.send(:host, "w".repeat(4_999), 100) == "4999"
   expect race.send(:host, "ww", 100) == "journal_full" and race.send(:host, "w", 100) == "1"
+}
+
+test "a refusal for too many steps gives the number that's shown" {
+  var race = new_race(100)
+  (taken, day) = (each(0, 4_900, 4_990, 5_000), each(50, 51, 100))
+  _ = race.send(:host, "w".repeat(taken), day)
+  left = race.standing(:host, on_day(day)).steps_left
+  _ = race.walk(:host, steps_of("w".repeat(10_001)), on_day(day)) catch e {
+    expect e.public_message() == "That's too many steps: you have {left} left."
+    return
+  }
+
+  expect false
 }
 
 test "a gift goes to the rival, and is spent once" {
