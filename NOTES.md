@@ -2,22 +2,8 @@
 
 ## Open questions
 
-The spec is a short brief. These are the readings that its owner is likeliest to want changed.
-
-- **Who wins?** Whoever brings the treasure to the exit on the earlier day. The same day is a draw,
-  so that a time zone doesn't decide it.
-- **Are unused steps lost?** No. They carry over, since a parent may spend a day on a plane.
-- **Who is the child?** The service doesn't know. Either player can give the other extra steps, and
-  nobody can give them to themselves.
-- **Does anything but a landmark join fragments?** No, even where a clever player could work out the
-  fit, as after falling through the same trapdoor twice.
-- **Should a clock that ran ahead be forgiven?** It isn't. A step or a win that's saved while it's 20
-  days fast moves that race on by 20 days for good. Both players get those days' steps, and two escapes
-  in the next 20 real days are a draw. Going back would undo days that players have been told of.
-- **Does a reply's timing need hiding?** It isn't hidden. Over 1,500 tries on one machine, a write took
-  about 2% longer in a maze that was mostly streams than in an empty one. Replies could be padded.
-- **May anyone sign up?** Yes, up to 600 accounts an hour from one address, each with its own quotas.
-  So strangers could fill the server's memory, and stop everyone's play. Joining could need a code.
+- **Should wrong joining codes be slowed down?** They aren't, since each has to get 403 `wrong_code`.
+  So a stranger can guess as fast as the server answers, and only a code that's hard to guess is safe.
 
 ## Rules that must always hold
 
@@ -31,11 +17,23 @@ The spec is a short brief. These are the readings that its owner is likeliest to
 7. We never both win, and whoever gets out on an earlier day never loses.
 8. Once I'm told that I've won, drawn or lost, that never changes.
 9. I can take as many steps as I'm told that I have left, unless I get out first, and never one more.
+10. While a joining code is set, nobody gets an account without it.
 
 ## Other rules
 
+- Whoever brings the treasure to the exit on the earlier day wins. The same day is a draw, so that a
+  time zone doesn't decide it.
+- Unused steps carry over, since a parent may spend a day on a plane.
+- Either player may give the other steps, and nobody can give them to themselves. The service doesn't
+  know who the child is.
+- Only a landmark joins fragments, even where a clever player could work out the fit, as after falling
+  through the same trapdoor twice.
 - A day is 24 hours, counted from when the second maze came in. If the clock is set back, the day
   never goes back past that of the last step, or to one that a win has closed.
+- A clock that ran ahead isn't forgiven. A step or a win that's saved while it's 20 days fast moves that
+  race on by 20 days for good. Both players get those days' steps, and two escapes in the next 20 real
+  days are a draw.
+- A reply's timing isn't hidden. A write can take a little longer in a maze that's mostly streams.
 - A win is shown once it has been saved, which is within a few seconds of the day's end if the server
   can write. Until then the winner is still `escaped`, but a step on the new day can't draw.
 - An explorer starts on a random square that isn't a stream or the treasure, and feels it at once.
@@ -57,6 +55,12 @@ The spec is a short brief. These are the readings that its owner is likeliest to
   dozens of them may get 507, and has to leave some first.
 - A retry gets its first reply as it was then, even if that names a rival who has since left. Each new
   request needs a new key, and a member may use 100,000 keys in 30 days.
+- While `JOIN_CODE` is set, a join whose `code` is missing or differs at all gets 403 `wrong_code`,
+  whatever its name and password. The code can be used any number of times. With none set, any `code` is
+  ignored. Either way, one address may make up to 600 accounts an hour, each with its own quotas.
+- A `JOIN_CODE` of fewer than 12 characters, even none, stops the server from starting.
+- Setting, changing or removing the joining code affects no account, session or duel. The server never
+  puts it in a reply, the log or the saved data.
 - Quotas: 200 duels for a member, and in one duel 5,000 steps and 5,000 gifted steps for an explorer.
 - The quota of steps doesn't end a race. The rival plays on, and if both reach it the race stays
   undecided.
