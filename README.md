@@ -12,7 +12,19 @@ Whoever brings the treasure to the exit on the earlier day wins.
 
 It listens on 127.0.0.1:8080 and saves to data/. HOST, PORT and DATA change those.
 
+**Before you open the server to the internet, set `JOIN_CODE`.** Otherwise anyone can sign up, and
+strangers can fill its memory.
+
+    JOIN_CODE='some words that only we know' tmp/main
+
+`POST /join` then needs that exact `code` beside `name` and `password`, or it gets 403 `wrong_code`.
+Choose your own, and make it hard to guess, since wrong guesses aren't slowed down. With fewer than 12
+characters, the server won't start. Only joining needs the code, so you can change it or remove it at
+any restart, and everyone who has joined stays in.
+
 ## A first duel
+
+This is for a server with no `JOIN_CODE`.
 
 ```sh
 api=127.0.0.1:8080
@@ -74,7 +86,7 @@ you haven't tried. These are two fragments, before a landmark has joined them:
 
 | Route | Does |
 |-|-|
-| `POST /join`, `POST /login` | Take a `name` and a `password`, and return the `token` that the rest need |
+| `POST /join`, `POST /login` | Take a `name` and a `password`, and return the `token` that the rest need. Joining also takes the `code`, if `JOIN_CODE` is set |
 | `POST /logout`, `DELETE /me` | End the session, or delete the account. After ten minutes, that needs the `password` |
 | `POST /duels` | Starts a duel, and returns its `invitation`. It may set `width` and `height` (2 to 8, or else 4), `steps_per_day` (1 to 50, or else 5) and `guest_extra_steps_per_day` (0 to 50, or else 0) |
 | `POST /invitations/accept` | Makes you the guest of the duel that has this `invitation` |

@@ -1,9 +1,11 @@
 // Signing up, logging in and leaving.
+import settings
 import server/account
 import server/http { Anyone, NoLimit, Request, Response, SignedIn }
 import server/members
 import server/verbs { Verbs }
 import ./access
+import ./joining
 import ./state { database }
 
 pub fn add_routes(edit router: http.Router<Text>) {
@@ -22,6 +24,8 @@ pub fn add_routes(edit router: http.Router<Text>) {
 
 // server/members limits these two itself. Give any other route that lets anyone write a rate limit.
 fn join(_: Anyone<NoLimit>, request: Request) -> Response {
+  // This comes first, so that a stranger can't learn which names are taken.
+  settings.Given<joining.Policy>.get().admit(request)
   members.sign_up_by_name(request, database)
 }
 

@@ -674,3 +674,134 @@ test "an old session needs the password to delete the account" with scenarios {
     expect ann.call("DELETE", "/me", `{"password":"ann password"}`).status() == 204
   })
 }
+
+const family_code = "lantern-and-string"
+
+fn with_join_code(code: Str, scenario: fn()) {
+  scenarios.run(main, settings: ["JOIN_CODE={code}"], scenario)
+}
+
+fn join_body(name: Str, code: Str?) -> Text {
+  login = json.object().put("name", name).put("password", "{name} password")
+  if code is some(sent) { login.put("code", sent).finish() } else { login.finish() }
+}
+
+fn join(name: Str, code: Str?) -> Reply { anonymous().post("/join", join_body(name, code)) }
+
+fn can_log_in(name: Str) -> Bool {
+  anonymous().post("/login", join_body(name, none)).status() == 200
+}
+
+fn is_wrong_code(reply: Reply) -> Bool {
+  reply.status() == 403 and reply.text_at("error") == "wrong_code"
+}
+
+test "joining needs the exact code, and a stranger can't tell which names are taken"
+    with scenarios {
+  with_join_code(family_code, () => {
+    refusal = join("mum", none)
+    expect is_wrong_code(refusal)
+    for code in [
+      "Lantern-and-string",
+      "lantern-and-strin",
+      "lantern-and-strings",
+      "",
+      " lantern-and-string",
+      "lantern-and-string\n",
+      "lantern-and-string\u{0}",
+      "\u{ff4c}antern-and-string",
+    ] {
+      expect is_wrong_code(join("mum", code))
+    }
+
+    expect not can_log_in("mum")
+    for name in ["mum", "kid"] { expect join(name, family_code).status() == 200 }
+    expect can_log_in("mum")
+
+    again = join("mum", "Lantern-and-string")
+    expect again.status() == 403 and again.body == refusal.body
+    expect_conflict(join("mum", family_code), "taken")
+  })
+}
+
+test "a body with no code that can be read is refused like any other" with scenarios {
+  with_join_code(family_code, () => {
+    login = `"name":"mum","password":"mum password"`
+    for code in ["null", "true", "12", `["lantern-and-string"]`] {
+      expect is_wrong_code(anonymous().post("/join", `{"code":` + "{code},{login}}"))
+    }
+
+    for body in ["", `{`, `{}`, "[]"] { expect is_wrong_code(anonymous().post("/join", body)) }
+    expect is_wrong_code(anonymous().post("/join?code={family_code}", join_body("mum", none)))
+    expect not can_log_in("mum")
+  })
+}
+
+test "the code works in a form, and doesn't excuse a bad password" with scenarios {
+  with_join_code(family_code, () => {
+    form = "code={family_code}&name=mum&password="
+    expect anonymous().post("/join", "{form}short", :form).text_at("error") == "bad_password"
+    expect anonymous().post("/join", "{form}mum+password", :form).status() == 200
+  })
+}
+
+test "when several join at once, only those with the code get accounts" with scenarios {
+  with_join_code(family_code, () => {
+    tries = [("mum", "a-different-code"), ("mum", family_code), ("mum", family_code), ("cy", "")]
+    statuses =
+      simulate(only: [], () => tasks.map_index(4, i => join(tries[i].0, tries[i].1).status()))
+    expect statuses[0] == 403 and statuses[1..3].sorted() == [200, 409] and statuses[3] == 403
+    expect can_log_in("mum") and not can_log_in("cy")
+  })
+}
+
+test "setting or changing the code affects only joining, and neither code is kept" with scenarios {
+  scenarios.run(main, autostart: false, () => {
+    since = scenarios.checkpoint()
+    start(if each(true, false) { ["JOIN_CODE={family_code}"] } else { [] })
+    keyed = anonymous().with_header("idempotency-key", "k")
+    joined = [keyed.post("/join", join_body("mum", family_code)), join("kid", family_code)]
+    (mum, kid) = (as_user("mum").with_login(joined[0]), as_user("kid").with_login(joined[1]))
+    duel = start_race(mum, kid)
+    _ = walk(kid, duel, "nww")
+
+    new_code = "a-different-code"
+    start(["JOIN_CODE={new_code}"])
+    expect can_log_in("mum") and can_log_in("kid")
+    expect mum.get(duel).int_at("race.rival_steps_taken") == 3
+    expect walk(kid, duel, "s").int_at("race.steps_taken") == 4
+
+    replies = [join("gran", family_code), join("gran", new_code), join("gran", new_code)]
+    expect is_wrong_code(replies[0]) and replies[1].status() == 200 and replies[2].status() == 409
+    for code in [family_code, new_code] {
+      expect not joined.any(it => it.contains(code)) and not replies.any(it => it.contains(code))
+      expect since.places_reached(code) == [] and not since.output().contains(code)
+      expect scenarios.count_writes_containing(code) == 0
+    }
+  })
+}
+
+test "with no code set, anyone may join, whatever code they send" with scenarios {
+  with_server(() => {
+    expect join("mum", none).status() == 200 and join("kid", "anything").status() == 200
+    unreadable = `{"name":"gran","password":"gran password","code":12}`
+    expect anonymous().post("/join", unreadable).status() == 200
+  })
+}
+
+test "a code of fewer than 12 characters stops the server before it saves anything" with scenarios {
+  scenarios.run(main, autostart: false, () => {
+    code = each("", "eleven-char", "é".repeat(11))
+    ended = scenarios.run_command("JOIN_CODE={code}")
+    expect ended.exit_code == 2 and ended.stderr.contains("needs at least 12 characters")
+    expect code.is_empty() or not (ended.stdout + ended.stderr).contains(code)
+    expect scenarios.count_writes_containing("") == 0
+  })
+}
+
+test "a code of 12 characters is enough" with scenarios {
+  code = each("twelve-chars", "é".repeat(12), " ten  chars ")
+  with_join_code(code, () => {
+    expect is_wrong_code(join("mum", none)) and join("mum", code).status() == 200
+  })
+}

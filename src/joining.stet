@@ -1,0 +1,39 @@
+// Who may get an account. Whoever runs the server can keep strangers out by setting JOIN_CODE.
+import error
+import settings { Secret }
+import sha256
+import server/account
+import server/http { Request }
+
+pub type Policy = anyone | with_code(Secret)
+
+const min_code_chars = 12
+
+pub fn policy_from_settings() -> Policy {
+  secret = settings.secret("JOIN_CODE")
+
+  // That's none for an empty variable too, which mustn't let everyone in.
+  if secret is none and not Env.names().has("JOIN_CODE") { return :anyone }
+  if secret is some(code) and code.expose().char_count() >= min_code_chars {
+    return :with_code(code)
+  }
+
+  fail settings.invalid("JOIN_CODE", "the code needs at least {min_code_chars} characters")
+}
+
+// Fails with 403 unless this request may join.
+pub fn Policy.admit(self, request: Request) {
+  claim if succeeds and self is :with_code(code) {
+    account.text_in(request, "code") returned code.expose()
+  }
+
+  :with_code(code) = self else return
+
+  // A code that can't be read, such as a number, is as wrong as any other.
+  sent = account.text_in(request, "code") catch _ { fail wrong_code() }
+  if not sha256.constant_time_eq(sent, code.expose()) { fail wrong_code() }
+}
+
+fn wrong_code() -> error.Error {
+  error.new(403, "Ask whoever runs this server for its joining code.", code: "wrong_code")
+}
