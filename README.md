@@ -144,9 +144,14 @@ or gift in a request reach the proved code unchanged is only tested.
   begun, its mazes stay as they are and no step is taken back. Those are checked on every write too,
   including the server's own, which declares a win in a player's name. That a guest needs the right
   invitation is only tested.
+- **Nobody joins without the code.** If `JOIN_CODE` has a value, `POST /join` makes an account only for
+  a request whose `code` is exactly that, and nothing else calls server/members to add one.
+  That the right code is accepted, that a refusal hides which names are taken, and that a short or empty
+  code stops the server, are only tested.
 
 Checked at run time, and not proved: that a member has at most 200 duels.
 
-Only tested: signing in, that outsiders see nothing of a duel, that a deleted account is out of its
-duels at once, that requests sent at once don't undo each other, and that a crash or a retry neither
-loses an acknowledged step nor takes it twice.
+Only tested: signing in, that the joining code stays out of replies, the log and the saved data, that
+outsiders see nothing of a duel, that a deleted account is out of its duels at once, that requests sent
+at once don't undo each other, and that a crash or a retry neither loses an acknowledged step nor takes
+it twice.

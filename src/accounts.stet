@@ -24,7 +24,13 @@ pub fn add_routes(edit router: http.Router<Text>) {
 
 // server/members limits these two itself. Give any other route that lets anyone write a rate limit.
 fn join(_: Anyone<NoLimit>, request: Request) -> Response {
-  // This comes first, so that a stranger can't learn which names are taken.
+  // The code is checked first, so a stranger can't even learn which names are taken.
+  claim before members.sign_up_by_name {
+    any settings.Given<joining.Policy>.get returned policy {
+      joining.Policy.admit(policy, request) returned _
+    }
+  }
+
   settings.Given<joining.Policy>.get().admit(request)
   members.sign_up_by_name(request, database)
 }

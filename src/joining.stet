@@ -10,6 +10,11 @@ pub type Policy = anyone | with_code(Secret)
 const min_code_chars = 12
 
 pub fn policy_from_settings() -> Policy {
+  claim if succeeds {
+    last settings.secret("JOIN_CODE") returned set
+      and identical(result, if set is some(code) { :with_code(code) } else { Policy.anyone })
+  }
+
   secret = settings.secret("JOIN_CODE")
 
   // That's none for an empty variable too, which mustn't let everyone in.

@@ -11,13 +11,17 @@
 // - Someone wins without getting out first. A Race's claims and `standings_are_fair` rule that out.
 // - A result is taken back. None is told until it's saved, and `results_are_final` rules that out.
 // - Someone joins or races a deleted member. The change that deletes one also empties their seats.
-// - An outsider sees a duel. Only access.stet can open one, by the claim below.
+// - A stranger gets an account without the joining code. Only `accounts.join` can make one, by the
+//   claims below, and its own claim says that it has checked the code.
+// - The joining code is logged or saved. It's a Secret, which only joining.stet may expose.
+// - An outsider sees a duel. Only access.stet can open one, by the first claim below.
 // - An outsider changes a duel, or a player rewrites one. `State.rules` refuses both, and it's
 //   proved that no route tries.
 
 import cores
 import settings
 import system
+import server/account
 import server/auth
 import server/config
 import server/http
@@ -33,6 +37,15 @@ import ./state { database }
 // Only these can look inside a saved duel.
 claim never uses private_rows.read_as except [access.open, state.State.rules]
 
+// Only `join` can make an account, in any of the ways that server/members has.
+claim never uses members.sign_up_by_name except [accounts.join]
+claim never uses account.sign_up_with_rules except [members.sign_up_by_name]
+claim never uses members.add_account
+claim never uses members.sign_up_as_guest
+claim never uses members.sign_up_with_identity
+claim never uses members.add_admin_from_env
+claim never uses members.add_admin_from_env_with
+
 fn add_routes(edit router: http.Router<Text>) {
   accounts.add_routes(edit router)
   routes.add_routes(edit router)
@@ -46,6 +59,9 @@ fn sign_in(request: http.SignInRequest) -> auth.SignIn<Text> {
 // HOSTS lists the names that the server answers to, DATA is the folder for its data, and JOIN_CODE
 // is what a new member has to send.
 fn main() {
+  // The policy that `join` is given is the one that was set.
+  claim before settings.give<joining.Policy>(given) { joining.policy_from_settings returned given }
+
   system.private_file_modes()  // so that this machine's other users can't read what it saves
   host = settings.host("HOST") else "127.0.0.1"
   port = settings.port("PORT") else 8080
