@@ -781,6 +781,23 @@ test "setting or changing the code affects only joining, and neither code is kep
   })
 }
 
+test "removing the code lets anyone join again, and affects nothing else" with scenarios {
+  scenarios.run(main, autostart: false, () => {
+    // A variable that's given to `start` would stay set, so the first run is a command.
+    first_run = scenarios.start_command("JOIN_CODE={family_code} PORT={scenarios.port}")
+    scenarios.wait_for(10s, () => first_run.stdout().contains("ready"))
+    expect is_wrong_code(join("gran", none))
+    players = ["mum", "kid"].map(name => as_user(name).with_login(join(name, family_code)))
+    duel = start_race(players[0], players[1])
+    first_run.signal(:term)
+    expect first_run.wait_for_exit(1m) == 0
+
+    start([])
+    expect can_log_in("mum") and walk(players[1], duel, "n").status() == 200
+    expect join("gran", none).status() == 200
+  })
+}
+
 test "with no code set, anyone may join, whatever code they send" with scenarios {
   with_server(() => {
     expect join("mum", none).status() == 200 and join("kid", "anything").status() == 200
