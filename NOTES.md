@@ -4,6 +4,8 @@
 
 - **Should wrong joining codes be slowed down?** They aren't, since each has to get 403 `wrong_code`.
   So a stranger can guess as fast as the server answers, and only a code that's hard to guess is safe.
+- **Should a retry show today's `steps_left`?** It doesn't. It gets its first reply, with the number that
+  was right then, and `GET /duels/:id` has the current one.
 
 ## Rules that must always hold
 
@@ -29,7 +31,8 @@
 - Only a landmark joins fragments, even where a clever player could work out the fit, as after falling
   through the same trapdoor twice.
 - A day is 24 hours, counted from when the second maze came in. If the clock is set back, the day
-  never goes back past that of the last step, or to one that a win has closed.
+  never goes back past that of the last step, or to one that a win has closed. It can go back
+  before a day that has only been shown, whose steps then have to wait until that day comes again.
 - A clock that ran ahead isn't forgiven. A step or a win that's saved while it's 20 days fast moves that
   race on by 20 days for good. Both players get those days' steps, and two escapes in the next 20 real
   days are a draw.
@@ -60,7 +63,7 @@
   ignored. Either way, one address may make up to 600 accounts an hour, each with its own quotas.
 - A `JOIN_CODE` of fewer than 12 characters, even none, stops the server from starting.
 - Setting, changing or removing the joining code affects no account, session or duel. The server never
-  puts it in a reply, the log or the saved data.
+  puts it in a reply, the log or the saved data, but doesn't stop a member from using it as their name.
 - Quotas: 200 duels for a member, and in one duel 5,000 steps and 5,000 gifted steps for an explorer.
 - The quota of steps doesn't end a race. The rival plays on, and if both reach it the race stays
   undecided.
