@@ -52,6 +52,7 @@ pub fn Duel.new(terms: Terms, host: Player, invitation: Text) -> Duel {
 
 pub fn Duel.seat_guest(edit self, guest: Player) {
   require @invitation is not none
+  claim @follows(old self, :guest) and @seats.host == (old @seats).host
 
   if @side_of(guest.id) is not none {
     fail error.conflict("Give this invitation to your rival.", code: "own_duel")
