@@ -2,24 +2,24 @@
 
 ## Open questions
 
-- **Should wrong joining codes be slowed down?** They aren't, since each has to get 403 `wrong_code`.
-  So a stranger can guess as fast as the server answers, and only a code that's hard to guess is safe.
-- **Should a retry show today's `steps_left`?** It doesn't. It gets its first reply, with the number that
-  was right then, and `GET /duels/:id` has the current one.
+None.
 
 ## Rules that must always hold
 
 1. I can never get stuck: wherever I land, I can still reach the treasure and the exit.
 2. My notebook shows only what I've bumped into or felt, and all of it is true.
 3. Two fragments of my map join only when it's certain how they fit.
-4. I learn nothing about my rival's maze, or where I am in it, except by walking. Nobody outside a
-   duel can see or change it.
+4. Until I'm out or have given up, I learn nothing about my rival's maze, or where I am in it, except
+   by walking. Nobody outside a duel can see or change it.
 5. Nobody takes more steps than the days and their rival's gifts have given them.
 6. Once a duel has begun, its mazes don't change, and no step is lost or taken back.
 7. We never both win, and whoever gets out on an earlier day never loses.
 8. Once I'm told that I've won, drawn or lost, that never changes.
-9. I can take as many steps as I'm told that I have left, unless I get out first, and never one more.
+9. I can take as many steps as I'm told that I have left, unless I get out or give up first, and never
+   one more.
 10. While a joining code is set, nobody gets an account without it.
+11. Once I've seen my rival's maze, I never take another step in it, even after a crash.
+12. A report shows where the explorer really went.
 
 ## Other rules
 
@@ -37,8 +37,9 @@
   race on by 20 days for good. Both players get those days' steps, and two escapes in the next 20 real
   days are a draw.
 - A reply's timing isn't hidden. A write can take a little longer in a maze that's mostly streams.
-- A win is shown once it has been saved, which is within a few seconds of the day's end if the server
-  can write. Until then the winner is still `escaped`, but a step on the new day can't draw.
+- A win over a rival who hasn't given up is shown once it has been saved, which is within a few seconds
+  of the day's end if the server can write. Until then the winner is still `escaped`, but a step on the
+  new day can't draw.
 - An explorer starts on a random square that isn't a stream or the treasure, and feels it at once.
   Starting on a trapdoor, or landing on one from its twin, doesn't spring it.
 - A stream that ends on a trapdoor drops the explorer through it.
@@ -48,16 +49,26 @@
 - A bump costs a step. A list of more steps than are left is refused whole, and steps that follow an
   escape are dropped.
 - When two fragments join, the older keeps its number and its coordinates.
-- A player who has lost may go on exploring. The rival's maze is never revealed.
-- A player sees how many steps their rival has taken and when they got out, but not where they are.
-- Gifts cost the giver nothing, and can be given once the race has begun, until the rival is out.
+- A player who has lost may go on exploring. The rival's maze is revealed as soon as they're out or have
+  given up. Until then they get `still_dark`, even if they've lost, have no steps left or have no rival.
+- A player can watch their rival's whole walk once the race has begun, even if the rival has left or
+  deleted their account. It costs no step, and the rival isn't told. A report adds nothing to a notebook.
+- A report's `shortest` and `steps_to_go` take no account of the steps that the explorer has left, or of
+  their having given up.
+- Giving up is for good. That player's steps, gifts to them and giving up again get `gave_up`, but they
+  can still watch and give steps. Someone who's out gets `escaped`, and can't give up.
+- Whoever gives up has `lost` once their rival is out, and that rival has `won` at once, whichever acted
+  first. If both give up, both outcomes stay `gave_up`.
+- Gifts cost the giver nothing, and can be given once the race has begun, until the rival is out or has
+  given up.
 - An invitation works once, and lasts until its host leaves.
-- Leaving a duel, or deleting the account, doesn't end a race: the rival plays on, and still has to
-  get out to win. Before the race, it abandons the duel. A duel is deleted once both have left.
+- Leaving a duel, or deleting the account, isn't giving up and doesn't end a race: the rival plays on,
+  and still has to get out to win. Before the race, it abandons the duel. A duel is deleted once both
+  have left.
 - Deleting an account leaves all its duels at once. If the server's memory is full, a member who has
   dozens of them may get 507, and has to leave some first.
-- A retry gets its first reply as it was then, even if that names a rival who has since left. Each new
-  request needs a new key, and a member may use 100,000 keys in 30 days.
+- A retry gets its first reply as it was then, even if that has an old `steps_left`, or names a rival who
+  has since left. Each new request needs a new key, and a member may use 100,000 keys in 30 days.
 - While `JOIN_CODE` is set, a join whose `code` is missing or differs at all gets 403 `wrong_code`,
   whatever its name and password. The code can be used any number of times. With none set, any `code` is
   ignored. Either way, one address may make up to 600 accounts an hour, each with its own quotas.
