@@ -96,12 +96,14 @@ you haven't tried. These are two fragments, before a landmark has joined them:
 | `POST /duels/:id/steps` | Takes 1 to 100 `steps`, and says what you felt |
 | `GET /duels/:id/notebook` | Shows your `fragments`, and the `journal` of your steps |
 | `POST /duels/:id/gifts` | Gives your rival 1 to 50 extra `steps` |
-| `DELETE /duels/:id` | Leaves the duel |
+| `POST /duels/:id/give-up` | Ends your walk for good, and shows the duel |
+| `DELETE /duels/:id` | Leaves the duel, which isn't giving up |
 
 A `status` is `waiting_for_your_maze`, `waiting_for_rival`, `racing` or `abandoned`. An `outcome` is
-`exploring`, `escaped` (your rival has the rest of the day to draw), `won`, `drawn` or `lost`.
+`exploring`, `escaped` (your rival has the rest of the day to draw), `won`, `drawn`, `lost` or `gave_up`
+(which turns into `lost` if your rival gets out). `gave_up` and `rival_gave_up` say who has given up.
 `steps_left` is how many steps you could take now: what your days and gifts leave you, but no more than
-the quota of 5,000 leaves you, and 0 once you're out.
+the quota of 5,000 leaves you, and 0 once you're out or have given up.
 
 A refusal has an `error` code and a `message`. Send an `idempotency-key` header to make a retry safe
 for 30 days, which is as long as a login lasts. NOTES.md has the finer rules.

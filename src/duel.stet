@@ -165,6 +165,13 @@ pub fn Duel.give(edit self, giver: Side, gift: Gift) {
   race.give(giver, gift)
 }
 
+pub fn Duel.give_up(edit self, side: Side) {
+  claim @follows(old self, side) and @seats == old @seats
+
+  edit race = @race() else fail not_begun()
+  race.give_up(side)
+}
+
 pub fn Duel.settles_at(self) -> Moment? { @race()?.settles_at() }
 
 pub fn Duel.settle(edit self, now: Moment) {

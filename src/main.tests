@@ -6,7 +6,7 @@ import server/request_search
 import server/scenarios { Reply, TestClient, anonymous, as_user, day, kill, start, wait }
 import server/two_worlds
 import ./lookalikes
-import ./samples { open_room, steps_of }
+import ./samples { open_hall, open_room, river_cave, steps_of }
 
 fn with_server(scenario: fn()) { scenarios.run(main, scenario) }
 
@@ -555,6 +555,7 @@ test "nobody else can tell that Ann has a duel, without its invitation" with sce
       _ = submit(bo, duel, plain_room())
       _ = walk(bo, duel, "n")
       _ = bo.post("{duel}/gifts", `{"steps":1}`)
+      _ = give_up(bo, duel)
     },
     except: ["POST /invitations/accept"],
   )
@@ -568,6 +569,7 @@ fn duel_requests() -> List<(Text, Text, Text)> {
     ("PUT", "/duels/:id/maze", json.object().put("drawing", plain_room()).finish()),
     ("POST", "/duels/:id/steps", `{"steps":["north"]}`),
     ("POST", "/duels/:id/gifts", `{"steps":1}`),
+    ("POST", "/duels/:id/give-up", ""),
     ("DELETE", "/duels/:id", ""),
   ]
 }
@@ -604,6 +606,7 @@ test "however late any write of the game is retried, it isn't done again" with s
       ("PUT", "/duels/:id/maze", building, json.object().put("drawing", plain_room()).finish()),
       ("POST", "/duels/:id/steps", racing, `{"steps":["north"]}`),
       ("POST", "/duels/:id/gifts", racing, `{"steps":1}`),
+      ("POST", "/duels/:id/give-up", racing, ""),
       ("DELETE", "/duels/:id", left, ""),
     ]
 
@@ -617,7 +620,7 @@ test "however late any write of the game is retried, it isn't done again" with s
     })
 
     firsts = calls.map(call => call.send())
-    expect firsts.map(it => it.status()) == [201, 200, 200, 200, 200, 204]
+    expect firsts.map(it => it.status()) == [201, 200, 200, 200, 200, 200, 204]
     expect submit(ann, building, open_room("T       W", "        X")).status() == 200
     saved = scenarios.stored_rows("duels")
 
@@ -664,6 +667,88 @@ test "each route keeps families apart" with scenarios {
 // a panic or gets a 500.
 test "no sequence of requests breaks a rule" (seed: request_search.Seed) with scenarios {
   request_search.run(with_server, seed, set_up_customer)
+}
+
+const cave_terms = `{"width":4,"height":3,"steps_per_day":20}`
+const out_of_the_hall = "nnwwwsseee"
+
+// The guest explores the river cave, and the host explores the open hall.
+fn start_cave_race() -> (TestClient, TestClient, Text) {
+  (host, guest) = (sign_up("ann"), sign_up("bo"))
+  duel = pair_up(host, guest, cave_terms)
+  expect submit(host, duel, river_cave).status() == 200
+  expect submit(guest, duel, open_hall).text_at("status") == "racing"
+  (host, guest, duel)
+}
+
+fn give_up(player: TestClient, duel: Str) -> Reply { player.post("{duel}/give-up", "") }
+
+fn give_a_step(giver: TestClient, duel: Str) -> Reply { giver.post("{duel}/gifts", `{"steps":1}`) }
+
+fn outcome_for(player: TestClient, duel: Str) -> Text { player.get(duel).text_at("race.outcome") }
+
+// Whether the player has given up, and whether their rival has.
+fn who_gave_up(reply: Reply) -> Text {
+  "{reply.json_at("race.gave_up")} {reply.json_at("race.rival_gave_up")}"
+}
+
+test "one who gives up can still give steps, and their rival wins by getting out" with scenarios {
+  with_server(() => {
+    (host, guest, duel) = start_cave_race()
+    expect who_gave_up(walk(guest, duel, "nns")) == "false false"
+    given_up = give_up(guest, duel)
+    expect given_up.status() == 200 and given_up.body == guest.get(duel).body
+    expect given_up.text_at("race.outcome") == "gave_up" and who_gave_up(given_up) == "true false"
+    expect outcome_for(host, duel) == "exploring" and who_gave_up(host.get(duel)) == "false true"
+
+    expect_conflict(give_a_step(host, duel), "gave_up")
+    expect give_a_step(guest, duel).status() == 200
+    expect_steps_left(host, duel, 21)
+    expect_steps_left(guest, duel, 0)
+
+    out = walk(host, duel, out_of_the_hall)
+    expect out.int_at("race.day") == 1 and out.text_at("race.outcome") == "won"
+    expect outcome_for(guest, duel) == "lost"
+    expect_conflict(give_up(host, duel), "escaped")
+  })
+}
+
+test "if both give up, neither ever wins or walks again" with scenarios {
+  with_server(() => {
+    (host, guest, duel) = start_cave_race()
+    for player in [host, guest] { expect give_up(player, duel).status() == 200 }
+    kill()
+    start([])
+
+    wait(day * 2)
+    for player in [host, guest] {
+      expect player.get(duel).int_at("race.day") == 3 and outcome_for(player, duel) == "gave_up"
+      expect_steps_left(player, duel, 0)
+      expect_conflict(walk(player, duel, "n"), "gave_up")
+      expect_conflict(give_up(player, duel), "gave_up")
+    }
+  })
+}
+
+test "when one gives up as both get out, just one of that player's requests counts" with scenarios {
+  with_server(() => {
+    (ann, bo) = (sign_up("ann"), sign_up("bo"))
+    duel = start_race(ann, bo, one_day_terms)
+    replies = simulate(only: [], () => tasks.map_index(3, i => match i {
+      0 => give_up(bo, duel)
+      1 => walk(bo, duel, "nwwsee")
+      else => walk(ann, duel, "nwwsee")
+    }))
+
+    outcomes = [ann, bo].map(player => outcome_for(player, duel))
+    if replies[0].status() == 200 {
+      expect_conflict(replies[1], "gave_up")
+      expect outcomes == ["won", "lost"]
+    } else {
+      expect_conflict(replies[0], "escaped")
+      expect outcomes == ["drawn", "drawn"]
+    }
+  })
 }
 
 test "an old session needs the password to delete the account" with scenarios {

@@ -32,6 +32,7 @@ data Explorer {
   gifted_steps: GiftedSteps = 0,
   steps: List<Direction> = [],
   escaped_on: Day? = none,
+  gave_up: Bool = false,
 }
 
 // `latest_day` is the last day that a step or `settle` has recorded. The days before it are over
@@ -46,7 +47,11 @@ pub type Race { began: Moment, latest_day: Day, explorers: Pair<Explorer> }
   }
   // An explorer has a day of escape just if their steps have brought the treasure to the exit.
   claim every side in Side.all { has_true_record(@explorers.of(side), @latest_day) }
-  // That day is the current one when it's recorded, and never changes.
+  // Nobody has both got out and given up.
+  claim every side in Side.all {
+    @explorers.of(side).escaped_on is none or not @explorers.of(side).gave_up
+  }
+  // A day of escape is the current one when it's recorded, and never changes.
   claim every method {
     every side in Side.all {
       @explorers.of(side).escaped_on == (old @explorers).of(side).escaped_on
@@ -117,9 +122,12 @@ fn Explorer.unused_allowance(self, today: Day) -> Int {
   today * @steps_per_day + @gifted_steps - @steps.size
 }
 
+// Whether their walk has ended for good.
+fn Explorer.is_done(self) -> Bool { @escaped_on is not none or @gave_up }
+
 // How many steps they could take now.
 fn Explorer.steps_left(self, today: Day) -> Int {
-  if @escaped_on is not none { return 0 }
+  if @is_done() { return 0 }
   min(@unused_allowance(today), max_steps - @steps.size)
 }
 
@@ -171,7 +179,9 @@ pub fn Race.walk(edit self, side: Side, steps: [Direction], now: Moment) -> List
 
 spec fn may_take(explorer: Explorer, count: Int, today: Day) -> Bool {
   allowance = today * explorer.steps_per_day + explorer.gifted_steps
-  explorer.escaped_on is none and explorer.steps.size + count <= min(allowance, 5_000)
+  explorer.escaped_on is none
+    and not explorer.gave_up
+    and explorer.steps.size + count <= min(allowance, 5_000)
 }
 
 // The player has only taken steps, and `entries` are the lines that those added to their journal.
@@ -199,8 +209,13 @@ spec fn has_taken(explorer: Explorer, before: Explorer, steps: [Direction], take
     }
 }
 
-fn Explorer.check_may_take(self, count: Size, today: Day) {
+fn Explorer.check_is_exploring(self) {
   if @escaped_on is not none { fail error.conflict("You're already out.", code: "escaped") }
+  if @gave_up { fail error.conflict("You've given up.", code: "gave_up") }
+}
+
+fn Explorer.check_may_take(self, count: Size, today: Day) {
+  @check_is_exploring()
   if count > @unused_allowance(today) {
     left = @steps_left(today)
     fail error.conflict("That's too many steps: you have {left} left.", code: "too_many_steps")
@@ -223,10 +238,30 @@ pub fn Race.give(edit self, giver: Side, gift: Gift) {
     fail error.conflict("Your rival is already out.", code: "escaped")
   }
 
+  if rival.gave_up {
+    fail error.conflict("Your rival has given up.", code: "gave_up")
+  }
+
   rival.gifted_steps = GiftedSteps.of(rival.gifted_steps + gift)
     else fail error.conflict("Gifts can add up to {max_steps} steps.", code: "too_many_gifts")
 
   @explorers.of(giver.rival()) = rival
+}
+
+// Ends this player's walk for good.
+pub fn Race.give_up(edit self, side: Side) {
+  spec before = (old @explorers).of(side)
+  claim @follows(old self, side)
+  claim succeeds == (before.escaped_on is none and not before.gave_up)
+  claim if fails { identical(self, old self) }
+  claim if succeeds {
+    identical(@explorers.of(side), Explorer { ..before, gave_up: true })
+  }
+
+  claim identical(@explorers.of(side.rival()), (old @explorers).of(side.rival()))
+
+  @explorers.of(side).check_is_exploring()
+  @explorers.of(side).gave_up = true
 }
 
 // When the rival's chance to draw ends, if one player is out and hasn't won yet.
@@ -247,53 +282,58 @@ pub fn Race.settle(edit self, now: Moment) {
   @latest_day = @day_at(now)
 }
 
-// Whether `actor` could have brought the race here from `earlier`, by walking, by giving steps and
-// by letting days pass.
+// Whether `actor` could have brought the race here from `earlier`, by walking, by giving steps, by
+// giving up and by letting days pass.
 pub fn Race.follows(self, earlier: Race, actor: Side) -> Bool {
   (own, own_before) = (@explorers.of(actor), earlier.explorers.of(actor))
   (rival, rival_before) = (@explorers.of(actor.rival()), earlier.explorers.of(actor.rival()))
-  only_walked = own == Explorer { ..own_before, steps: own.steps, escaped_on: own.escaped_on }
+  (steps, escaped_on, gave_up) = (own.steps, own.escaped_on, own.gave_up)
+  only_explored = own == Explorer { ..own_before, steps, escaped_on, gave_up }
     and own.steps.first_items(own_before.steps.size) == own_before.steps
-    and if own_before.escaped_on is none {
-      own.escaped_on is none or own.escaped_on == @latest_day
-    } else {
+    and if own_before.is_done() {
       own == own_before
+    } else {
+      own.escaped_on is none or own.escaped_on == @latest_day
     }
 
   only_gave = rival == Explorer { ..rival_before, gifted_steps: rival.gifted_steps }
     and rival.gifted_steps >= rival_before.gifted_steps
-  @began == earlier.began and @latest_day >= earlier.latest_day and only_walked and only_gave
+  @began == earlier.began and @latest_day >= earlier.latest_day and only_explored and only_gave
 }
 
-// `escaped` means that the rival has the rest of today in which to draw.
-pub type Outcome = exploring | escaped | won | drawn | lost
+// `escaped` means that the rival has the rest of today in which to draw. `gave_up` turns into
+// `lost` if the rival gets out.
+pub type Outcome = exploring | escaped | won | drawn | lost | gave_up
 
-fn outcome(own_escape: Day?, rival_escape: Day?, today: Day) -> Outcome {
-  match (own_escape, rival_escape) {
-    (some(own), some(rival)) => if own < rival {
+fn outcome(own: Explorer, rival: Explorer, today: Day) -> Outcome {
+  match (own.escaped_on, rival.escaped_on) {
+    (some(own_day), some(rival_day)) => if own_day < rival_day {
       :won
-    } else if own == rival {
+    } else if own_day == rival_day {
       :drawn
     } else {
       :lost
     }
-    (some(own), none) => if own < today { :won } else { :escaped }
-    (none, some(rival)) => if rival < today { :lost } else { :exploring }
-    (none, none) => :exploring
+    (some(own_day), none) => if own_day < today or rival.gave_up { :won } else { :escaped }
+    (none, some(rival_day)) => if rival_day < today or own.gave_up { :lost } else { :exploring }
+    (none, none) => if own.gave_up { :gave_up } else { :exploring }
   }
 }
 
 // This goes by the recorded day. The clock can go back, and can be ahead of a step that's still
 // being saved, so a win that rested on it could turn into a draw.
 fn Race.outcome(self, side: Side) -> Outcome {
-  outcome(@explorers.of(side).escaped_on, @explorers.of(side.rival()).escaped_on, @latest_day)
+  outcome(@explorers.of(side), @explorers.of(side.rival()), @latest_day)
 }
 
 // The two players are told the same story, and the one who gets out first wins.
-pub proof fn outcomes_are_fair(ann: Day?, bo: Day?, today: Day) {
+pub proof fn outcomes_are_fair(ann: Explorer, bo: Explorer, today: Day) {
   claim (outcome(ann, bo, today) is :won) == (outcome(bo, ann, today) is :lost)
-  claim (outcome(ann, bo, today) is :drawn) == (ann is not none and ann == bo)
-  claim (outcome(ann, bo, today) is :won) == (ann is some(day) and day < (bo else today))
+  claim (outcome(ann, bo, today) is :drawn)
+    == (ann.escaped_on is not none and ann.escaped_on == bo.escaped_on)
+  claim (outcome(ann, bo, today) is :won)
+    == (ann.escaped_on is some(day)
+      and (day < (bo.escaped_on else today) or (bo.escaped_on is none and bo.gave_up)))
 }
 
 // How one player is doing. None of it tells them anything about the maze that they're in.
@@ -305,8 +345,10 @@ pub data Standing {
   steps_left: Int,
   gifted_steps: Size,
   escaped_on: Day?,
+  gave_up: Bool,
   rival_steps_taken: Size,
   rival_escaped_on: Day?,
+  rival_gave_up: Bool,
 }
 
 pub fn Race.standing(self, side: Side, now: Moment) -> Standing {
@@ -319,8 +361,10 @@ pub fn Race.standing(self, side: Side, now: Moment) -> Standing {
     steps_left: own.steps_left(today),
     gifted_steps: own.gifted_steps,
     escaped_on: own.escaped_on,
+    gave_up: own.gave_up,
     rival_steps_taken: rival.steps.size,
     rival_escaped_on: rival.escaped_on,
+    rival_gave_up: rival.gave_up,
   }
 }
 
@@ -331,8 +375,10 @@ pub proof fn standings_are_fair(race: Race, side: Side, now: Moment) {
   spec told = race.standing(side, now).outcome
   claim (told is :won) == (race.standing(side.rival(), now).outcome is :lost)
   claim (told is :won)
-    == (own.escaped_on is some(day) and day < (rival.escaped_on else race.latest_day))
+    == (own.escaped_on is some(day)
+      and (rival.gave_up or day < (rival.escaped_on else race.latest_day)))
   claim (told is :drawn) == (own.escaped_on is not none and own.escaped_on == rival.escaped_on)
+  claim (told is :gave_up) == (own.gave_up and rival.escaped_on is none)
 
   // Whoever is waiting for their result has a time at which they'll get it.
   claim if told is :escaped {

@@ -103,6 +103,42 @@ test "a gift is refused once it could be of no use" {
   expect race.give(:guest, 1) fails error.Error { status: 409, .. }
 }
 
+test "giving up forfeits the steps that are left, whatever the day" {
+  var race = new_race(5)
+  race.give(:guest, 3)
+  race.give_up(:host)
+  day = each(-5, 1, 2, 1_000_000)
+  expect race.standing(:host, on_day(day)).steps_left == 0
+  expect race.send(:host, "n".repeat(each(1, 10_001)), day) == "gave_up"
+  expect race.outcomes(day) == [:gave_up, :exploring] and race.settles_at() is none
+}
+
+test "whoever gets out has won at once if their rival gives up, before or after" {
+  var race = new_race(5)
+  (winner, gives_up_first) = (each(Side.all), each(true, false))
+  if gives_up_first { race.give_up(winner.rival()) }
+  expect race.send(winner, "nese", 1) == "4"
+  if not gives_up_first { race.give_up(winner.rival()) }
+  expect race.outcome(winner) == :won and race.outcome(winner.rival()) == :lost
+  expect race.settles_at() is none
+}
+
+test "only a player can give up for themselves, and then their walk can't change" {
+  before = new_race(5)
+  var given_up = copy before
+  given_up.give_up(:host)
+  expect given_up.follows(before, :host) and not given_up.follows(before, :guest)
+
+  var after = copy given_up
+  if each(true, false) {
+    after.explorers.host.gave_up = false
+  } else {
+    after.explorers.host.steps.push(:west)
+  }
+
+  expect not after.follows(given_up, each(Side.all))
+}
+
 test "a race follows from an earlier one only by its player's own steps and gifts" {
   var before = new_race(5)
   _ = before.send(:host, "ww", 2)

@@ -25,6 +25,7 @@ pub fn add_routes(edit router: http.Router<Text>) {
   router.write("POST /duels/:id/steps", take_steps)
   router.read("GET /duels/:id/notebook", show_notebook)
   router.write("POST /duels/:id/gifts", give_steps)
+  router.write("POST /duels/:id/give-up", give_up)
 
   database.background(edit router, operator => {
     jobs.when_due(
@@ -117,6 +118,13 @@ data NewGift is Json { steps: Gift }
 fn give_steps(caller: SignedIn<Text>, request: Request, id: Str, gift: NewGift) -> Response {
   database.write(request, caller, (state, tx) => {
     view = access.change_duel(edit state, tx, id, (duel, side) => duel.give(side, gift.steps))
+    http.json_of(200, duel_reply(id, view))
+  })
+}
+
+fn give_up(caller: SignedIn<Text>, request: Request, id: Str) -> Response {
+  database.write(request, caller, (state, tx) => {
+    view = access.change_duel(edit state, tx, id, (duel, side) => duel.give_up(side))
     http.json_of(200, duel_reply(id, view))
   })
 }

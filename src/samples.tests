@@ -17,6 +17,17 @@ pub const river_cave: List<Text> = [
   "+---+---+---+---+",
 ]
 
+// It's the size of the river cave. From any start, "nnwwwsseee" gets out.
+pub const open_hall: List<Text> = [
+  "+---+---+---+---+",
+  "| T             |",
+  "+   +   +   +   +",
+  "|               |",
+  "+   +   +   +   +",
+  "|             X |",
+  "+---+---+---+---+",
+]
+
 pub fn plan_of(lines: [Text]) -> Plan {
   drawing.read_plan(lines, lines[0].size / 4, lines.size / 2)
 }

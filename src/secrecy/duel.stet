@@ -93,6 +93,14 @@ pub fn give_keeps_secrets(edit a: Duel, edit b: Duel, side: Side, gift: Gift) ->
   proof_only(if (old a).looks_like(old b, side) { identical(by_a, by_b) and a.looks_like(b, side) })
 }
 
+pub fn giving_up_keeps_secrets(edit a: Duel, edit b: Duel, side: Side) -> ProofOnly<Bool>
+    fails nothing {
+  claim result
+
+  (by_a, by_b) = (told(() => a.give_up(side)), told(() => b.give_up(side)))
+  proof_only(if (old a).looks_like(old b, side) { identical(by_a, by_b) and a.looks_like(b, side) })
+}
+
 pub fn settling_keeps_secrets(
   edit a: Duel,
   edit b: Duel,

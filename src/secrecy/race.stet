@@ -18,6 +18,7 @@ spec fn Explorer.has_counts_of(self, other: Explorer) -> Bool {
     and @gifted_steps == other.gifted_steps
     and @steps.size == other.steps.size
     and @escaped_on == other.escaped_on
+    and @gave_up == other.gave_up
 }
 
 // The steps that this player has taken here would have felt the same in the other race.
