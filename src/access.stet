@@ -5,7 +5,7 @@ import server/http { SignedIn }
 import server/private_rows { Private }
 import server/saved_state { Operator, Tx }
 import ./duel { Duel, Player, Terms, View }
-import ./race { Findings }
+import ./race { Findings, Report }
 import ./sides { Side }
 import ./state { is_fair_change, State }
 
@@ -106,7 +106,19 @@ pub fn view_duel(state: State, caller: SignedIn<Text>, id: Str, now: Moment) -> 
   error.found(view_of(caller, error.found(state.duels.get(id)), now))
 }
 
-pub fn findings(state: State, caller: SignedIn<Text>, id: Str) -> Findings {
+// Returns a duel and the caller's side of it. Someone else's gets 404.
+fn open_to_read(state: State, caller: SignedIn<Text>, id: Str) -> (Duel, Side) {
   duel = open(error.found(state.duels.get(id)))
-  duel.findings(error.found(duel.side_of(caller.id)))
+  side = error.found(duel.side_of(caller.id))
+  (duel, side)
+}
+
+pub fn findings(state: State, caller: SignedIn<Text>, id: Str) -> Findings {
+  (duel, side) = open_to_read(state, caller, id)
+  duel.findings(side)
+}
+
+pub fn watch(state: State, caller: SignedIn<Text>, id: Str) -> Report {
+  (duel, side) = open_to_read(state, caller, id)
+  duel.watch(side)
 }

@@ -55,13 +55,19 @@ fn square_at(plan: Plan, column: Int, row: Int) -> Square? {
   plan.squares.get(Spot { column: try Coordinate.of(column), row: try Coordinate.of(row) })
 }
 
-pub fn draw(plan: Plan) -> List<Text> {
+pub fn draw(plan: Plan) -> List<Text> { draw_marked(plan, position: none, visited: Set()) }
+
+// Puts `@` before the symbol at `position`, and `.` after those of the visited squares.
+pub fn draw_marked(plan: Plan, position: Spot?, visited: Set<Spot>) -> List<Text> {
   draw_grid(
     plan.width,
     plan.height,
     (column, row) => {
-      square = square_at(plan, column, row) else panic("a plan fills its rectangle")
-      " {symbol(square.tile)} "
+      spot = Spot { column, row }
+      tile = plan.tile(spot) else panic("a plan fills its rectangle")
+      before = if spot == position { '@' } else { ' ' }
+      after = if visited.has(spot) { '.' } else { ' ' }
+      "{before}{symbol(tile)}{after}"
     },
     (column, row) => if square_at(plan, column - 1, row)?.has_east_wall == false {
       :open

@@ -1,5 +1,5 @@
 // One duel: who plays, on what terms, and how far it has got. Its mazes are private to this module,
-// and a player learns of them only through `Duel.view` and by walking.
+// and a player learns of them only through `Duel.view`, by walking and from reports.
 part secrecy/duel
 
 import error
@@ -10,7 +10,7 @@ import ./grid { Direction, Length, Spot }
 import ./maze { Maze }
 import ./plan { Plan }
 import ./race {
-  Entrant, Findings, findings_are_alike, Gift, Race, Standing, StepsPerDay, walks_are_alike,
+  Entrant, Findings, findings_are_alike, Gift, Race, Report, Standing, StepsPerDay, walks_are_alike,
 }
 import ./sides { Pair, Side }
 
@@ -192,6 +192,11 @@ pub fn Duel.follows(self, earlier: Duel, actor: Side) -> Bool {
 pub fn Duel.findings(self, side: Side) -> Findings {
   race = @race() else fail not_begun()
   race.findings(side)
+}
+
+pub fn Duel.watch(self, side: Side) -> Report {
+  race = @race() else fail not_begun()
+  race.watch(side)
 }
 
 // All else that one player may know of a duel. They have a `standing` once the race has begun.

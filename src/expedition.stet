@@ -21,6 +21,8 @@ pub data Entry {
 pub type Expedition {
   layout: Layout,
   at: Spot,
+  pub readonly positions: List<Spot> = [],  // where each step ended
+  pub readonly origins: List<Spot>,         // where each fragment began
   pub readonly notebook: Notebook,
   pub readonly journal: List<Entry> = [],
   pub readonly has_treasure: Bool = false,
@@ -32,7 +34,7 @@ pub type Expedition {
   // The notebook has only what the explorer has felt, in the right places, and all of that is true.
   claim @notebook.agrees(@truth, @at)
   claim every it in @truth.felt { is_true(@layout.plan, it.0, it.1) }
-  claim @truth.origins.size == @notebook.fragments.size
+  claim @truth.origins == @origins and @origins.size == @notebook.fragments.size
 
 spec fn is_true(plan: Plan, spot: Spot, fact: Fact) -> Bool {
   match fact {
@@ -59,7 +61,7 @@ spec fn felt_in_step(layout: Layout, from: Spot, direction: Direction) -> [(Spot
 
 pub spec fn Expedition.is_in(self, layout: Layout) -> Bool { identical(@layout, layout) }
 
-pub spec fn Expedition.progress(self) -> Progress {
+pub fn Expedition.progress(self) -> Progress {
   Progress { at: @at, has_treasure: @has_treasure, has_escaped: @has_escaped }
 }
 
@@ -71,7 +73,13 @@ pub fn Expedition.new(layout: Layout, start: Spot) -> Expedition {
 
   ground = ground_at(layout.plan, start)
   spec first = Truth { origins: [start], felt: [(start, :ground(ground))] }
-  Expedition { layout, at: start, notebook: Notebook(ground), truth: proof_only(first) }
+  Expedition {
+    layout,
+    at: start,
+    origins: [start],
+    notebook: Notebook(ground),
+    truth: proof_only(first),
+  }
 }
 
 pub fn Expedition.step(edit self, direction: Direction) {
@@ -95,6 +103,8 @@ pub fn Expedition.step(edit self, direction: Direction) {
   prove @truth.explains(@at, direction, feeling, end, @notebook.fragments.size)
   joined_fragments = @notebook.record(direction, feeling)
   @at = end
+  @positions.push(end)
+  if feeling is :carried(_, _) { @origins.push(end) }
 
   var milestone: Milestone? = none
   tile = @layout.plan.tile(@at)

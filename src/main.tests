@@ -482,19 +482,22 @@ test "Bo can't tell which maze Ann has built, except by walking into the differe
   )
 }
 
-// Every draw takes the first choice, so an explorer starts on the first square that's allowed.
-data FirstChoice {}
+// Every draw takes the same choice.
+data FixedChoice { choice: Size }
 
-FirstChoice is Random {
-  fn below(self, _n: Int) -> Int { 0 }
+FixedChoice is Random {
+  fn below(self, n: Int) -> Int { @choice % n }
   forward bytes
 }
 
-fn with_known_starts(scenario: fn()) {
+// An explorer starts on this one of the squares that are allowed, counting along the rows from 0.
+fn with_starts_on(choice: Size, scenario: fn()) {
   scenarios.run(() => {
-    with Random = FirstChoice {} { main() }
+    with Random = FixedChoice { choice } { main() }
   }, scenario)
 }
+
+fn with_known_starts(scenario: fn()) { with_starts_on(0, scenario) }
 
 // Other steps would tell these mazes apart, so the scene has all that Bo takes.
 test "Bo can't tell where he is, or anything else that he hasn't felt" with scenarios {
@@ -525,18 +528,23 @@ test "Bo can't tell where he is, or anything else that he hasn't felt" with scen
   )
 }
 
-test "Ann can't tell where Bo has gone in her maze, or that he has the treasure" with scenarios {
-  two_worlds.run(with_known_starts, worlds => {
+// `two_worlds` can't leave out a route that reads, so this compares two duels.
+test "only by watching can Ann tell where Bo has gone, or that he has the treasure" with scenarios {
+  with_known_starts(() => {
     (ann, bo) = (sign_up("ann"), sign_up("bo"))
-    duel = start_race(ann, bo)
-    _ = worlds.secretly_either(
-      owner: bo,
-      outsiders: [ann],
-      () => walk(bo, duel, "ww"),
-      () => walk(bo, duel, "se"),
-    )
+    told = ["ww", "se"].map(letters => {
+      duel = start_race(ann, bo)
+      day_ends = walk(bo, duel, letters).text_at("race.next_day_at")
+      var replies: List<Text> = [ann.get("/duels").json_at("duels.0")]
+      for (method, route, body) in duel_requests() {
+        if route == "/duels/:id/watch" { continue }
+        replies.push(ann.call(method, route.replace("/duels/:id", duel), body).body)
+      }
 
-    expect walk(ann, duel, "w").status() == 200
+      replies.map(it => it.replace(duel.trim_prefix("/duels/"), "").replace(day_ends, ""))
+    })
+
+    expect told[0] == told[1]
   })
 }
 
@@ -566,6 +574,7 @@ fn duel_requests() -> List<(Text, Text, Text)> {
   [
     ("GET", "/duels/:id", ""),
     ("GET", "/duels/:id/notebook", ""),
+    ("GET", "/duels/:id/watch", ""),
     ("PUT", "/duels/:id/maze", json.object().put("drawing", plain_room()).finish()),
     ("POST", "/duels/:id/steps", `{"steps":["north"]}`),
     ("POST", "/duels/:id/gifts", `{"steps":1}`),
@@ -649,8 +658,11 @@ fn set_up_customer(name: Str) -> Customer {
   _ = walk(child, race, "nww")
   _ = parent.post("{race}/gifts", `{"steps":3}`)
 
-  // Only a race has a notebook, so show the access test which duel to ask about.
-  for player in [parent, child] { expect player.get("{race}/notebook").status() == 200 }
+  // Only a race has these, so show the access test which duel to ask about.
+  for player in [parent, child] {
+    for page in ["notebook", "watch"] { expect player.get("{race}/{page}").status() == 200 }
+  }
+
   Customer { people: [parent, child], leavers: [(spare, spare.new_request("POST", "/logout", ""))] }
 }
 
@@ -747,6 +759,114 @@ test "when one gives up as both get out, just one of that player's requests coun
     } else {
       expect_conflict(replies[0], "escaped")
       expect outcomes == ["drawn", "drawn"]
+    }
+  })
+}
+
+// Two starts in the river cave, for `with_starts_on`.
+const west_of_the_well = 2
+const south_of_the_well = 7
+
+fn square_at(report: Reply, path: Str) -> (Int, Int) {
+  (report.int_at("{path}.column"), report.int_at("{path}.row"))
+}
+
+fn positions(report: Reply) -> List<(Int, Int)> {
+  List.filled_by(report.int_at("journal.size"), i => square_at(report, "journal.{i}.position"))
+}
+
+// Each fragment's number and origin.
+fn origins(report: Reply) -> List<(Int, (Int, Int))> {
+  List.filled_by(report.int_at("fragments.size"), i => {
+    (report.int_at("fragments.{i}.number"), square_at(report, "fragments.{i}.origin"))
+  })
+}
+
+fn expect_drawing(report: Reply, lines: [Text]) {
+  expect report.json_at("drawing") == json.encode(lines)
+}
+
+// The report is of a walk through this maze, whatever marks it has.
+fn expect_maze(report: Reply, lines: [Text]) {
+  expect report.json_at("drawing").replace("@", " ").replace(".", " ") == json.encode(lines)
+}
+
+test "a builder watches their rival from the start to the way out" with scenarios {
+  with_starts_on(west_of_the_well, () => {
+    (host, guest, duel) = start_cave_race()
+    var seen = host.get("{duel}/watch")
+    expect seen.json_at("start") == `{"column":2,"row":2}` and square_at(seen, "position") == (2, 2)
+    expect seen.int_at("shortest") == 5 and seen.int_at("steps_to_go") == 5
+    expect seen.json_at("journal") == "[]" and seen.text_at("drawing.3") == "|    @ .| W |   |"
+
+    _ = walk(guest, duel, "nsws")
+    seen = host.get("{duel}/watch")
+    expect positions(seen) == [(2, 2), (2, 3), (4, 1), (4, 2)]
+    expect origins(seen) == [(1, (2, 2)), (2, (4, 1))]
+    expect seen.int_at("shortest") == 5 and seen.int_at("steps_to_go") == 8
+    expect_drawing(seen, [
+      "+---+---+---+---+",
+      "| T   >   v | 1.|",
+      "+   +---+   +   +",
+      "|      .| W |@ .|",
+      "+---+   +   +---+",
+      "| 1    .      X |",
+      "+---+---+---+---+",
+    ])
+    expect_maze(guest.get("{duel}/watch"), open_hall)
+
+    _ = walk(guest, duel, "nenwn")
+    seen = host.get("{duel}/watch")
+    expect seen.json_at("has_treasure") == "true" and square_at(seen, "position") == (1, 1)
+    expect square_at(seen, "start") == (2, 2) and seen.int_at("steps_to_go") == 3
+
+    expect walk(guest, duel, "ese").text_at("race.outcome") == "escaped"
+    expect_conflict(give_up(guest, duel), "escaped")
+    seen = host.get("{duel}/watch")
+    expect seen.int_at("shortest") == 5 and seen.int_at("steps_to_go") == 0
+    expect origins(seen) == [(1, (2, 2)), (2, (4, 1)), (3, (1, 3)), (4, (3, 2))]
+    expect_drawing(seen, [
+      "+---+---+---+---+",
+      "| T.  >   v | 1.|",
+      "+   +---+   +   +",
+      "|  .   .| W.|  .|",
+      "+---+   +   +---+",
+      "| 1.   .   . @X.|",
+      "+---+---+---+---+",
+    ])
+  })
+}
+
+test "a stream can bring an explorer back to where they stood" with scenarios {
+  with_starts_on(south_of_the_well, () => {
+    (host, guest, duel) = start_cave_race()
+    _ = walk(guest, duel, "nns")
+    seen = host.get("{duel}/watch")
+    expect positions(seen) == [(3, 2), (3, 2), (3, 3)] and origins(seen) == [(1, (3, 3))]
+    expect seen.int_at("shortest") == 7 and seen.int_at("steps_to_go") == 7
+
+    // The second fragment has been joined to the first, and the third keeps its own origin.
+    _ = walk(guest, duel, "ww")
+    expect origins(host.get("{duel}/watch")) == [(1, (3, 3)), (3, (4, 1))]
+  })
+}
+
+test "a report is the explorer's notebook with the truth added, and watching changes nothing"
+    with scenarios {
+  with_starts_on(west_of_the_well, () => {
+    (host, guest, duel) = start_cave_race()
+    _ = walk(guest, duel, "nswsnenwnes")
+    saved = scenarios.stored_rows("duels")
+    (seen, notebook) = (host.get("{duel}/watch"), guest.get("{duel}/notebook"))
+    expect scenarios.stored_rows("duels") == saved
+
+    expect seen.json_at("has_treasure") == notebook.json_at("has_treasure")
+    for (list, added) in [("fragments", "origin"), ("journal", "position")] {
+      expect seen.int_at("{list}.size") == notebook.int_at("{list}.size")
+      for i in 0..seen.int_at("{list}.size") {
+        truth = ",\"{added}\":{seen.json_at("{list}.{i}.{added}")}"
+        expect seen.json_at("{list}.{i}").replace(truth, "") == notebook.json_at("{list}.{i}")
+      }
     }
   })
 }

@@ -9,8 +9,10 @@ import ./expedition {
 import ./grid { Direction, Spot }
 import ./maze { Maze }
 import ./notebook { Notebook }
+import ./plan { Plan }
 import ./progress { gets_out, Progress, progress_after }
 import ./sides { Pair, Side }
+import ./way_out { fewest_steps }
 
 // Day 1 is the first 24 hours. No two Moments are further apart than this allows.
 pub type Day = Int where 1 <= it <= 100_000_000
@@ -428,13 +430,47 @@ pub fn Race.findings(self, side: Side) -> Findings {
     and result.journal == walked.journal
     and result.has_treasure == walked.progress().has_treasure
 
-  expedition = @explorers.of(side).replay()
+  findings_of(@explorers.of(side).replay())
+}
+
+fn findings_of(expedition: Expedition) -> Findings {
   Findings {
     notebook: expedition.notebook,
     journal: expedition.journal,
     has_treasure: expedition.has_treasure,
   }
 }
+
+// One explorer's findings, and the truth behind them. It has a square in `positions` for each line
+// of their journal, and one in `origins` for each fragment of their notebook.
+pub data Report {
+  findings: Findings,
+  plan: Plan,
+  start: Spot,
+  position: Spot,
+  positions: List<Spot>,
+  origins: List<Spot>,
+  shortest: Size,
+  steps_to_go: Size,
+}
+
+// This mustn't become `pub`, since it gives the maze away.
+fn Explorer.report(self) -> Report {
+  expedition = @replay()
+  Report {
+    findings: findings_of(expedition),
+    plan: @maze.layout.plan,
+    start: @start,
+    position: expedition.progress().at,
+    positions: expedition.positions,
+    origins: expedition.origins,
+    shortest: fewest_steps(@maze, Progress { at: @start }),
+    steps_to_go: fewest_steps(@maze, expedition.progress()),
+  }
+}
+
+// The rival's walk, through the maze that this player built.
+pub fn Race.watch(self, side: Side) -> Report { @explorers.of(side.rival()).report() }
 
 pub fn Race.maze_built_by(self, side: Side) -> read Maze { @explorers.of(side.rival()).maze }
 

@@ -12,7 +12,10 @@ import ./grid { Direction }
 import ./layout { Layout }
 import ./maze { Maze }
 import ./race { Gift }
-import ./replies { duel_reply, DuelReply, DuelsReply, notebook_reply, NotebookReply, walk_reply }
+import ./replies {
+  duel_reply, DuelReply, DuelsReply, notebook_reply, NotebookReply, report_reply, ReportReply,
+  walk_reply,
+}
 import ./state { database }
 
 pub fn add_routes(edit router: http.Router<Text>) {
@@ -24,6 +27,7 @@ pub fn add_routes(edit router: http.Router<Text>) {
   router.write("PUT /duels/:id/maze", submit_maze)
   router.write("POST /duels/:id/steps", take_steps)
   router.read("GET /duels/:id/notebook", show_notebook)
+  router.read("GET /duels/:id/watch", watch_rival)
   router.write("POST /duels/:id/gifts", give_steps)
   router.write("POST /duels/:id/give-up", give_up)
 
@@ -111,6 +115,10 @@ fn take_steps(caller: SignedIn<Text>, request: Request, id: Str, sent: Walk) -> 
 
 fn show_notebook(caller: SignedIn<Text>, request: Request, id: Str) -> NotebookReply {
   database.read(request, state => notebook_reply(access.findings(state, caller, id)))
+}
+
+fn watch_rival(caller: SignedIn<Text>, request: Request, id: Str) -> ReportReply {
+  database.read(request, state => report_reply(access.watch(state, caller, id)))
 }
 
 data NewGift is Json { steps: Gift }
