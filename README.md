@@ -96,6 +96,7 @@ you haven't tried. These are two fragments, before a landmark has joined them:
 | `POST /duels/:id/steps` | Takes 1 to 100 `steps`, and says what you felt |
 | `GET /duels/:id/notebook` | Shows your `fragments`, and the `journal` of your steps |
 | `GET /duels/:id/watch` | Gives a report of your rival's walk through your maze. It's free, and they aren't told |
+| `GET /duels/:id/reveal` | Gives a report of your own walk, once you're out or have given up |
 | `POST /duels/:id/gifts` | Gives your rival 1 to 50 extra `steps` |
 | `POST /duels/:id/give-up` | Ends your walk for good, and shows the duel |
 | `DELETE /duels/:id` | Leaves the duel, which isn't giving up |

@@ -122,3 +122,8 @@ pub fn watch(state: State, caller: SignedIn<Text>, id: Str) -> Report {
   (duel, side) = open_to_read(state, caller, id)
   duel.watch(side)
 }
+
+pub fn reveal_to(state: State, caller: SignedIn<Text>, id: Str) -> Report {
+  (duel, side) = open_to_read(state, caller, id)
+  duel.reveal_to(side)
+}

@@ -199,6 +199,11 @@ pub fn Duel.watch(self, side: Side) -> Report {
   race.watch(side)
 }
 
+pub fn Duel.reveal_to(self, side: Side) -> Report {
+  race = @race() else fail not_begun()
+  race.reveal_to(side)
+}
+
 // All else that one player may know of a duel. They have a `standing` once the race has begun.
 pub data View {
   terms: Terms,

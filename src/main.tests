@@ -322,6 +322,7 @@ test "the steps that are shown stop at the quota, which doesn't end the race" wi
     wait(day)
     expect_steps_left(guest, duel, 0)
     expect_conflict(walk(guest, duel, "n"), "journal_full")
+    expect_conflict(guest.get("{duel}/reveal"), "still_dark")
 
     expect_steps_left(host, duel, 100)
     out = walk(host, duel, "nwse")
@@ -478,7 +479,7 @@ test "Bo can't tell which maze Ann has built, except by walking into the differe
       _ = submit(bo, duel, plain_room())
       _ = walk(bo, duel, "ss")
     },
-    except: ["POST /duels/:id/steps"],
+    except: ["POST /duels/:id/steps", "POST /duels/:id/give-up"],
   )
 }
 
@@ -524,7 +525,7 @@ test "Bo can't tell where he is, or anything else that he hasn't felt" with scen
       expect submit(bo, duel, lookalikes.original()).text_at("error") == "already_begun"
       expect bo.post("{duel}/gifts", `{"steps":1}`).status() == 200
     },
-    except: ["POST /duels/:id/steps"],
+    except: ["POST /duels/:id/steps", "POST /duels/:id/give-up"],
   )
 }
 
@@ -575,6 +576,7 @@ fn duel_requests() -> List<(Text, Text, Text)> {
     ("GET", "/duels/:id", ""),
     ("GET", "/duels/:id/notebook", ""),
     ("GET", "/duels/:id/watch", ""),
+    ("GET", "/duels/:id/reveal", ""),
     ("PUT", "/duels/:id/maze", json.object().put("drawing", plain_room()).finish()),
     ("POST", "/duels/:id/steps", `{"steps":["north"]}`),
     ("POST", "/duels/:id/gifts", `{"steps":1}`),
@@ -657,10 +659,13 @@ fn set_up_customer(name: Str) -> Customer {
   race = start_race(parent, child)
   _ = walk(child, race, "nww")
   _ = parent.post("{race}/gifts", `{"steps":3}`)
+  ended = start_race(parent, child)
+  for player in [parent, child] { _ = give_up(player, ended) }
 
-  // Only a race has these, so show the access test which duel to ask about.
+  // Only some races have these, so show the access test which duels to ask about.
   for player in [parent, child] {
-    for page in ["notebook", "watch"] { expect player.get("{race}/{page}").status() == 200 }
+    expect player.get("{race}/notebook").status() == 200
+    for page in ["watch", "reveal"] { expect player.get("{ended}/{page}").status() == 200 }
   }
 
   Customer { people: [parent, child], leavers: [(spare, spare.new_request("POST", "/logout", ""))] }
@@ -731,6 +736,8 @@ test "if both give up, neither ever wins or walks again" with scenarios {
     for player in [host, guest] { expect give_up(player, duel).status() == 200 }
     kill()
     start([])
+    expect_maze(host.get("{duel}/reveal"), open_hall)
+    expect_maze(guest.get("{duel}/reveal"), river_cave)
 
     wait(day * 2)
     for player in [host, guest] {
@@ -813,6 +820,7 @@ test "a builder watches their rival from the start to the way out" with scenario
       "| 1    .      X |",
       "+---+---+---+---+",
     ])
+    expect_conflict(guest.get("{duel}/reveal"), "still_dark")
     expect_maze(guest.get("{duel}/watch"), open_hall)
 
     _ = walk(guest, duel, "nenwn")
@@ -867,6 +875,129 @@ test "a report is the explorer's notebook with the truth added, and watching cha
         truth = ",\"{added}\":{seen.json_at("{list}.{i}.{added}")}"
         expect seen.json_at("{list}.{i}").replace(truth, "") == notebook.json_at("{list}.{i}")
       }
+    }
+  })
+}
+
+test "each sees their rival's maze as soon as they're out or have given up" with scenarios {
+  with_starts_on(west_of_the_well, () => {
+    (host, guest, duel) = start_cave_race()
+    expect walk(guest, duel, "nswsnenwnese").text_at("race.outcome") == "escaped"
+    notebook = guest.get("{duel}/notebook")
+    revealed = guest.get("{duel}/reveal")
+    expect revealed.status() == 200 and revealed.body == host.get("{duel}/watch").body
+    expect guest.get("{duel}/notebook").body == notebook.body
+    expect not notebook.body.contains("origin") and not notebook.body.contains("position")
+
+    expect_conflict(host.get("{duel}/reveal"), "still_dark")
+    given_up = give_up(host, duel)
+    expect given_up.text_at("race.outcome") == "lost" and who_gave_up(given_up) == "true false"
+    expect given_up.int_at("race.steps_left") == 0
+    expect outcome_for(guest, duel) == "won" and who_gave_up(guest.get(duel)) == "false true"
+    expect_maze(host.get("{duel}/reveal"), open_hall)
+    expect_conflict(walk(host, duel, "n"), "gave_up")
+    expect host.get("{duel}/watch").body == revealed.body
+  })
+}
+
+test "one who has lost stays in the dark until they give up" with scenarios {
+  with_server(() => {
+    (host, guest, duel) = start_cave_race()
+    _ = walk(host, duel, out_of_the_hall)
+    wait(day + 5s)
+    expect outcome_for(guest, duel) == "lost"
+    expect_conflict(guest.get("{duel}/reveal"), "still_dark")
+    expect walk(guest, duel, "n").status() == 200
+
+    expect give_up(guest, duel).text_at("race.outcome") == "lost"
+    expect_maze(guest.get("{duel}/reveal"), river_cave)
+  })
+}
+
+// The replies to watching, to asking for the reveal and to giving up.
+fn watch_reveal_and_give_up(player: TestClient, duel: Str) -> List<Reply> {
+  [player.get("{duel}/watch"), player.get("{duel}/reveal"), give_up(player, duel)]
+}
+
+test "a rival who leaves can still be watched, and hasn't given up" with scenarios {
+  with_server(() => {
+    (host, guest, duel) = start_cave_race()
+    _ = walk(guest, duel, "n")
+    seen = host.get("{duel}/watch")
+    expect guest.delete(if each(true, false) { duel } else { "/me" }).status() == 204
+    expect seen.int_at("journal.size") == 1 and host.get("{duel}/watch").body == seen.body
+    expect who_gave_up(host.get(duel)) == "false false"
+    expect_conflict(host.get("{duel}/reveal"), "still_dark")
+
+    expect walk(host, duel, out_of_the_hall).text_at("race.outcome") == "escaped"
+    wait(day - 1m)
+    expect outcome_for(host, duel) == "escaped"
+    wait(2m)
+    expect outcome_for(host, duel) == "won"
+  })
+}
+
+test "leaving ends watching and the reveal, even for one who had given up" with scenarios {
+  with_server(() => {
+    (_, guest, duel) = start_cave_race()
+    if each(true, false) { expect give_up(guest, duel).status() == 200 }
+    expect guest.delete(duel).status() == 204
+    for outsider in [guest, sign_up("cy")] {
+      expect watch_reveal_and_give_up(outsider, duel).map(it => it.status()) == [404, 404, 404]
+    }
+  })
+}
+
+test "before the race, nobody can watch, see a maze or give up" with scenarios {
+  with_server(() => {
+    (host, guest) = (sign_up("ann"), sign_up("bo"))
+    duel = pair_up(host, guest, cave_terms)
+    expect submit(host, duel, river_cave).status() == 200
+    for player in [host, guest] {
+      for reply in watch_reveal_and_give_up(player, duel) { expect_conflict(reply, "not_begun") }
+    }
+  })
+}
+
+// Ends a walk in a plain room, in either of the two ways.
+fn end_walk(player: TestClient, duel: Str, by_giving_up: Bool) -> Reply {
+  if by_giving_up { give_up(player, duel) } else { walk(player, duel, "nwwsee") }
+}
+
+test "the maze stays dark while the end of a walk is being saved" with scenarios {
+  with_server(() => {
+    ann = sign_up("ann")
+    duel = start_race(ann, sign_up("bo"), one_day_terms)
+    by_giving_up = each(true, false)
+    scenarios.set_disk_fault(:slow(3s))
+    replies = tasks.map_index(2, i => {
+      if i == 0 { return end_walk(ann, duel, by_giving_up) }
+      _ = tasks.sleep(1s)
+      ann.get("{duel}/reveal")
+    })
+
+    expect_conflict(replies[1], "still_dark")
+    expect replies[0].status() == 200 and ann.get("{duel}/reveal").status() == 200
+  })
+}
+
+// This runs many times, with a crash, a power loss or a failing disk at each write in turn.
+test "whatever fails, nobody takes a step in a maze that they've seen" with scenarios {
+  with_server(() => {
+    ann = sign_up("ann")
+    duel = start_race(ann, sign_up("bo"), `{"width":3,"height":2,"steps_per_day":20}`)
+    by_giving_up = each(true, false)
+    replies = simulate(() => tasks.map_index(3, i => {
+      if i == 0 { return ann.get("{duel}/reveal") }
+      _ = if i == 1 { walk(ann, duel, "n") } else { end_walk(ann, duel, by_giving_up) }
+      ann.get("{duel}/reveal")
+    }))
+
+    scenarios.power_loss()
+    start([])
+    for seen in replies.filter(it => it.end is :status(200)) {
+      expect_conflict(walk(ann, duel, "n"), if by_giving_up { "gave_up" } else { "escaped" })
+      expect ann.get("{duel}/reveal").body == seen.body
     }
   })
 }

@@ -472,6 +472,16 @@ fn Explorer.report(self) -> Report {
 // The rival's walk, through the maze that this player built.
 pub fn Race.watch(self, side: Side) -> Report { @explorers.of(side.rival()).report() }
 
+// This player's own walk, which they may see only once it has ended for good.
+pub fn Race.reveal_to(self, side: Side) -> Report {
+  own = @explorers.of(side)
+  if not own.is_done() {
+    fail error.conflict("The maze stays dark until you're out or give up.", code: "still_dark")
+  }
+
+  own.report()
+}
+
 pub fn Race.maze_built_by(self, side: Side) -> read Maze { @explorers.of(side.rival()).maze }
 
 pub spec fn Race.is_exploring(self, side: Side, maze: Maze) -> Bool {

@@ -28,6 +28,7 @@ pub fn add_routes(edit router: http.Router<Text>) {
   router.write("POST /duels/:id/steps", take_steps)
   router.read("GET /duels/:id/notebook", show_notebook)
   router.read("GET /duels/:id/watch", watch_rival)
+  router.read("GET /duels/:id/reveal", reveal_maze)
   router.write("POST /duels/:id/gifts", give_steps)
   router.write("POST /duels/:id/give-up", give_up)
 
@@ -119,6 +120,11 @@ fn show_notebook(caller: SignedIn<Text>, request: Request, id: Str) -> NotebookR
 
 fn watch_rival(caller: SignedIn<Text>, request: Request, id: Str) -> ReportReply {
   database.read(request, state => report_reply(access.watch(state, caller, id)))
+}
+
+// A read sees only what's on the disk, so no crash can undo the end of the walk that allowed this.
+fn reveal_maze(caller: SignedIn<Text>, request: Request, id: Str) -> ReportReply {
+  database.read(request, state => report_reply(access.reveal_to(state, caller, id)))
 }
 
 data NewGift is Json { steps: Gift }
