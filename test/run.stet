@@ -11,6 +11,7 @@ data Started is Json { id: Text, invitation: Text }
 data Fragment is Json { number: Int }
 data Step is Json { story: Text }
 data Notebook is Json { fragments: List<Fragment>, journal: List<Step> }
+data Report is Json { fragments: List<Fragment>, journal: List<Step>, drawing: List<Text> }
 
 const max_steps = 5_000
 
@@ -91,11 +92,22 @@ fn main() {
     panic("the notebook is too short")
   }
 
+  watched = parent.get_json<Report>("/duels/{id}/watch")
+  if watched.journal != notebook.journal or watched.fragments != notebook.fragments {
+    panic("the report isn't of that notebook")
+  }
+
+  _ = child.request("/duels/{id}/give-up", web.Request { method: "POST" })
+
   // It's really on the disk.
   _ = exec.stop(server, :kill, 0s)
   server = start()
   if child.get_json<Notebook>("/duels/{id}/notebook") != notebook {
     panic("the notebook has changed")
+  }
+
+  if child.get_json<Report>("/duels/{id}/reveal") != watched {
+    panic("the reveal isn't what the rival watched")
   }
 
   // On Windows, :term is a kill.
