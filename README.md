@@ -128,26 +128,36 @@ or gift in a request reach the proved code unchanged is only tested.
   is left out, that a shared landmark always joins, and the journal, JSON and sketches, are only tested.
 - **You learn only by walking.** If your steps would have felt the same in another maze, or from
   another start, the duel gives you the same standing, notebook, journal and refusals. Nor do those
-  depend on where your rival is, until they're out. The proofs are in src/secrecy/, and say nothing of
+  depend on where your rival is, until they're out. What you watch depends on your own maze and your
+  rival's walk, and not on their maze or where you are in it. The reveal is refused just until you're out
+  or have given up, and its refusal gives nothing away. The proofs are in src/secrecy/, and say nothing of
   how long a reply takes. That each route asks for the caller's own side, and sends only that answer,
   is only tested, by comparing whole replies for mazes that feel alike.
+- **Nobody walks in a maze that they've seen.** Once a race can be revealed to you, no change to it adds
+  a step of yours. That the reveal waits until the end of your walk is on the disk, so that a crash can't
+  undo it, is only tested.
+- **A report is true.** It has the explorer's own notebook and journal, and their real maze, start and
+  position. Each step ends where the maze says. Each fragment's origin is where it began, and its marks
+  are true of the maze from there. `shortest` and `steps_to_go` are enough steps to get out with the
+  treasure, and one fewer isn't. Its JSON, and the marks in its drawing, are only tested.
 - **Steps are rationed.** Each player explores the other's maze, with the daily allowance that the
   terms give them. Nobody has taken more steps than that and their gifts add up to, and neither walking
   nor giving adds to your own gifts. A race refuses a walk only if it's over that allowance or the
-  quota, or the walker is out.
+  quota, or the walker is out or has given up.
 - **You can take the steps that you're told of.** A race accepts a list of steps just if it's no longer
   than your `steps_left` at that moment. The number then falls by as many, or to 0 if you get out. It's
   never negative, and neither your rival nor a clock that goes forward can lower it. That replies and
   refusals carry this same number is only tested.
 - **The earlier escape wins.** An explorer has a day of escape just if their steps have brought the
   treasure to the exit. It's the day of that last step, and it never changes. The earlier day wins, the
-  other player is told that they lost, and the same day is a draw. A result that has been told never
-  changes, whatever the clock does. That days are counted from the second maze, by the server's clock,
-  and that the server declares a win when its day ends, are only tested.
+  other player is told that they lost, and the same day is a draw. If your rival has given up, you've won
+  just if you're out. A win, a draw or a loss that has been told never changes, whatever the clock does.
+  That days are counted from the second maze, by the server's clock, and that the server declares a win
+  when its day ends, are only tested.
 - **A duel only goes forward.** On every route, only its players change a duel, and once its race has
-  begun, its mazes stay as they are and no step is taken back. Those are checked on every write too,
-  including the server's own, which declares a win in a player's name. That a guest needs the right
-  invitation is only tested.
+  begun, its mazes stay as they are and no step is taken back. Nobody can give up for their rival, or undo
+  giving up. Those are checked on every write too, including the server's own, which declares a win in a
+  player's name. That a guest needs the right invitation is only tested.
 - **Nobody joins without the code.** If `JOIN_CODE` has a value, `POST /join` makes an account only for
   a request whose `code` is exactly that, and nothing else calls server/members to add one.
   That the right code is accepted, that a refusal hides which names are taken, and that a short or empty

@@ -6,7 +6,7 @@ import ./grid { Direction, Spot }
 import ./layout { Layout }
 import ./notebook { Fact, Feeling, Ground, Notebook, Truth }
 import ./plan { Plan, Tile }
-import ./progress { Progress, progress_after }
+import ./progress { origins_after, positions_after, Progress, progress_after }
 
 pub type Milestone = took_treasure | escaped
 
@@ -65,6 +65,32 @@ pub fn Expedition.progress(self) -> Progress {
   Progress { at: @at, has_treasure: @has_treasure, has_escaped: @has_escaped }
 }
 
+// Laid on the maze at these origins, the notebook's fragments are true, and put its explorer here.
+pub spec fn fits_maze(notebook: Notebook, origins: [Spot], plan: Plan, position: Spot) -> Bool {
+  here = notebook.here
+  origins.size == notebook.fragments.size
+    and origins[here.fragment].moved(here.at.east, here.at.south) == position
+    and every fragment, marks in notebook.fragments {
+      every mark in marks {
+        origins[fragment].moved(mark.at.east, mark.at.south) is some(spot)
+          and is_true(plan, spot, mark.fact)
+      }
+    }
+}
+
+// The referee's record of a walk is what really happened.
+pub proof fn records_are_true(layout: Layout, start: Spot, steps: [Direction]) {
+  spec walked = expedition_after(layout, start, steps)
+  claim if walked is some(it) { it.journal.size == steps.size }
+  claim if walked is some(it) { it.positions == positions_after(layout, start, steps) }
+  claim if walked is some(it) { it.origins == origins_after(layout, start, steps) }
+  claim if walked is some(it) { fits_maze(it.notebook, it.origins, layout.plan, it.at) }
+
+  decreases steps.size
+
+  if not steps.is_empty() { records_are_true(layout, start, steps[..steps.size - 1]) }
+}
+
 pub fn Expedition.new(layout: Layout, start: Spot) -> Expedition {
   require layout.plan.is_dry(start)
   claim result.at == start
@@ -85,6 +111,7 @@ pub fn Expedition.new(layout: Layout, start: Spot) -> Expedition {
 pub fn Expedition.step(edit self, direction: Direction) {
   claim @is_in(old @layout)
   claim @at == @layout.after_step(old @at, direction)
+  claim @positions == old @positions + [@at] and @journal.size == old @journal.size + 1
   claim @truth.felt == old @truth.felt + felt_in_step(@layout, old @at, direction)
   claim @has_treasure == (old @has_treasure or @layout.plan.tile(@at) == :landmark(:treasure))
   claim @has_escaped

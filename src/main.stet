@@ -7,7 +7,12 @@
 // - Someone takes steps that they weren't given. A Race's claim rules that out.
 // - Someone is shown steps that they can't take. The claims of `Race.walk` rule that out.
 // - A retry takes a step twice. Its idempotency key outlasts the login that it was sent with.
-// - A player learns what they haven't felt. secrecy/duel.stet proves that no answer depends on it.
+// - An explorer learns what they haven't felt before they're out or have given up.
+//   secrecy/duel.stet proves that no answer depends on it.
+// - Someone walks in a maze that they've seen. It isn't revealed until the end of their walk is
+//   saved, and `seen_mazes_are_never_walked` rules out any step after that.
+// - A report shows a walk that didn't happen. The claims of `Race.watch` and `Race.reveal_to` rule
+//   that out.
 // - Someone wins without getting out first. A Race's claims and `standings_are_fair` rule that out.
 // - A result is taken back. None is told until it's saved, and `results_are_final` rules that out.
 // - Someone joins or races a deleted member. The change that deletes one also empties their seats.

@@ -20,6 +20,27 @@ pub spec fn progress_after(layout: Layout, start: Spot, steps: [Direction]) -> P
   progress_after(layout, start, steps[..steps.size - 1]).after(layout, last)
 }
 
+// Where each of these steps ends.
+pub spec fn positions_after(layout: Layout, start: Spot, steps: [Direction]) -> [Spot] {
+  claim result.size == steps.size
+
+  if steps.is_empty() { return [] }
+  earlier = steps[..steps.size - 1]
+  positions_after(layout, start, earlier) + [progress_after(layout, start, steps).at]
+}
+
+// Where each fragment begins: at the start, and wherever a stream or a trapdoor leaves the
+// explorer.
+pub spec fn origins_after(layout: Layout, start: Spot, steps: [Direction]) -> [Spot] {
+  last = steps.last() else return [start]
+  earlier = steps[..steps.size - 1]
+  from = progress_after(layout, start, earlier).at
+  is_carried = layout.plan.beyond(from, last) is some(next)
+    and layout.plan.tile(next) is some(:stream(_) | :trapdoor(_))
+  origins_after(layout, start, earlier)
+    + if is_carried { [layout.after_step(from, last)] } else { [] }
+}
+
 // This is a loop so that it can be run when a race is loaded.
 pub fn gets_out(layout: Layout, start: Spot, steps: [Direction]) -> Bool {
   claim result == progress_after(layout, start, steps).has_escaped

@@ -4,15 +4,16 @@ part secrecy/race
 import error
 import server/store
 import ./expedition {
-  Entry, Expedition, expedition_after, only_feelings_are_told, progress_is_alike, walks_feel_alike,
+  Entry, Expedition, expedition_after, fits_maze, records_are_true, only_feelings_are_told,
+  progress_is_alike, walks_feel_alike,
 }
 import ./grid { Direction, Spot }
 import ./maze { Maze }
 import ./notebook { Notebook }
 import ./plan { Plan }
-import ./progress { gets_out, Progress, progress_after }
+import ./progress { gets_out, origins_after, positions_after, Progress, progress_after }
 import ./sides { Pair, Side }
-import ./way_out { fewest_steps }
+import ./way_out { fewest_steps, is_fewest }
 
 // Day 1 is the first 24 hours. No two Moments are further apart than this allows.
 pub type Day = Int where 1 <= it <= 100_000_000
@@ -454,9 +455,30 @@ pub data Report {
   steps_to_go: Size,
 }
 
+// The report has this explorer's own findings, and shows where they really went.
+spec fn Report.is_true_of(self, explorer: Explorer) -> Bool {
+  (layout, start, steps) = (explorer.maze.layout, explorer.start, explorer.steps)
+  explorer.expedition(steps) is some(walked)
+    and identical(@findings.notebook, walked.notebook)
+    and @findings.journal == walked.journal
+    and @findings.has_treasure == explorer.progress(steps).has_treasure
+    and identical(@plan, layout.plan)
+    and @start == start
+    and @position == explorer.progress(steps).at
+    and @positions == positions_after(layout, start, steps)
+    and @positions.size == @findings.journal.size
+    and @origins == origins_after(layout, start, steps)
+    and fits_maze(@findings.notebook, @origins, @plan, @position)
+    and is_fewest(layout, Progress { at: start }, @shortest)
+    and is_fewest(layout, explorer.progress(steps), @steps_to_go)
+}
+
 // This mustn't become `pub`, since it gives the maze away.
 fn Explorer.report(self) -> Report {
+  claim result.is_true_of(self)
+
   expedition = @replay()
+  proof records_are_true(@maze.layout, @start, @steps)
   Report {
     findings: findings_of(expedition),
     plan: @maze.layout.plan,
@@ -470,16 +492,39 @@ fn Explorer.report(self) -> Report {
 }
 
 // The rival's walk, through the maze that this player built.
-pub fn Race.watch(self, side: Side) -> Report { @explorers.of(side.rival()).report() }
+pub fn Race.watch(self, side: Side) -> Report {
+  claim result.is_true_of(@explorers.of(side.rival()))
+
+  @explorers.of(side.rival()).report()
+}
 
 // This player's own walk, which they may see only once it has ended for good.
 pub fn Race.reveal_to(self, side: Side) -> Report {
+  claim succeeds == @has_ended_walk(side)
+  claim if succeeds { result.is_true_of(@explorers.of(side)) }
+
   own = @explorers.of(side)
   if not own.is_done() {
     fail error.conflict("The maze stays dark until you're out or give up.", code: "still_dark")
   }
 
   own.report()
+}
+
+// This player's steps have brought the treasure to the exit, or they've given up.
+pub spec fn Race.has_ended_walk(self, side: Side) -> Bool {
+  own = @explorers.of(side)
+  own.progress(own.steps).has_escaped or own.gave_up
+}
+
+// Whoever has seen the maze never takes another step in it, and can always see it again.
+// `State.rules` lets a saved race be replaced only by one that follows it.
+pub proof fn seen_mazes_are_never_walked(earlier: Race, later: Race, actor: Side, side: Side) {
+  require later.follows(earlier, actor)
+  claim if earlier.reveal_to(side) returns _ {
+    later.explorers.of(side).steps == earlier.explorers.of(side).steps
+      and later.has_ended_walk(side)
+  }
 }
 
 pub fn Race.maze_built_by(self, side: Side) -> read Maze { @explorers.of(side.rival()).maze }

@@ -23,21 +23,48 @@ pub fn fewest_steps(maze: Maze, from: Progress) -> Size {
   require maze.layout.plan.is_dry(from.at)
   claim is_fewest(maze.layout, from, result)
 
-  var reached = Set.of([from]), steps = 0
+  layout = maze.layout
+  var reached: List<Progress> = [from], steps = 0
   while not reached.any(progress => progress.has_escaped) {
-    reached = one_step_on(maze.layout, reached)
+    invariant steps >= 0 and not can_get_out(layout, from, steps - 1)
+    invariant every total: Int {
+      if total >= steps {
+        can_get_out(layout, from, total) == any_can_get_out(layout, reached, total - steps)
+      }
+    }
+
+    prove not any_can_get_out(layout, reached, 0)
+    prove not can_get_out(layout, from, steps)
+    reached = one_step_on(layout, reached)
     steps += 1
   }
 
+  prove any_can_get_out(layout, reached, 0)
   steps
 }
 
+spec fn any_can_get_out(layout: Layout, starts: [Progress], steps: Int) -> Bool {
+  any start in starts { can_get_out(layout, start, steps) }
+}
+
 // Everywhere that one step can lead from any of these.
-fn one_step_on(layout: Layout, starts: Set<Progress>) -> Set<Progress> {
-  var ends = Set<Progress>()
-  for start in starts {
-    for direction in Direction.all { ends.add(start.after(layout, direction)) }
+fn one_step_on(layout: Layout, starts: [Progress]) -> List<Progress> {
+  proved require every start in starts { not start.has_escaped }
+  claim every steps: Int {
+    any_can_get_out(layout, result, steps) == any_can_get_out(layout, starts, steps + 1)
   }
 
-  ends
+  ends = starts.flat_map(start => Direction.all.map(direction => start.after(layout, direction)))
+  reached = Set.of(ends).keys()
+  prove every start in starts {
+    every direction in Direction.all { reached.has(start.after(layout, direction)) }
+  }
+
+  prove every end in reached {
+    any start in starts {
+      any direction in Direction.all { end == start.after(layout, direction) }
+    }
+  }
+
+  reached
 }

@@ -1,6 +1,6 @@
-// Proves that a player learns nothing of their rival's maze, or where they are in it, except by
-// walking. Each proof asks the same thing of two duels that differ in any of their secrets, and
-// compares the answers, including refusals. Nothing runs this code.
+// Proves that until a player is out or has given up, they learn nothing of their rival's maze, or
+// where they are in it, except by walking. Each proof asks the same thing of two duels that differ
+// in any of their secrets, and compares the answers, including refusals. Nothing runs this code.
 //
 // A new method of Duel that answers a player needs a proof here.
 part of duel
@@ -45,6 +45,30 @@ pub fn findings_keep_secrets(a: Duel, b: Duel, side: Side) -> ProofOnly<Bool> fa
   }
 
   proof_only(if are_alike { identical(by_a, by_b) })
+}
+
+// Watching tells a player of their rival's walk, and of nothing else.
+pub fn watching_keeps_secrets(a: Duel, b: Duel, side: Side) -> ProofOnly<Bool> fails nothing {
+  claim result
+
+  (by_a, by_b) = (told(() => a.watch(side)), told(() => b.watch(side)))
+  spec rivals_match = if a.stage is :racing(race_a) and b.stage is :racing(race_b) {
+    race_a.has_same_rival_walk(race_b, side)
+  } else {
+    true
+  }
+
+  proof_only(if a.looks_like(b, side) and rivals_match { identical(by_a, by_b) })
+}
+
+pub fn reveal_keeps_secrets(a: Duel, b: Duel, side: Side) -> ProofOnly<Bool> fails nothing {
+  claim result
+
+  (by_a, by_b) = (told(() => a.reveal_to(side)), told(() => b.reveal_to(side)))
+  spec has_ended = a.stage is :racing(race) and race.has_ended_walk(side)
+  proof_only(
+    if a.looks_like(b, side) and not has_ended { by_a is :refused(_) and identical(by_a, by_b) }
+  )
 }
 
 // In this proof and the rest, the duels still look alike afterward, so their views match too.

@@ -21,6 +21,12 @@ spec fn Explorer.has_counts_of(self, other: Explorer) -> Bool {
     and @gave_up == other.gave_up
 }
 
+// The rival has gone the same way in both, through the maze that this player built.
+pub spec fn Race.has_same_rival_walk(self, other: Race, side: Side) -> Bool {
+  (rival, other_rival) = (@explorers.of(side.rival()), other.explorers.of(side.rival()))
+  rival.start == other_rival.start and rival.steps == other_rival.steps
+}
+
 // The steps that this player has taken here would have felt the same in the other race.
 pub spec fn Race.feels_like(self, other: Race, side: Side) -> Bool {
   @explorers.of(side).feels_like(other.explorers.of(side), @explorers.of(side).steps)
