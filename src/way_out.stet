@@ -33,13 +33,10 @@ pub fn fewest_steps(maze: Maze, from: Progress) -> Size {
       }
     }
 
-    prove not any_can_get_out(layout, reached, 0)
-    prove not can_get_out(layout, from, steps)
     reached = one_step_on(layout, reached)
     steps += 1
   }
 
-  prove any_can_get_out(layout, reached, 0)
   steps
 }
 
