@@ -59,6 +59,7 @@ None.
   can still watch and give steps. Someone who's out gets `escaped`, and can't give up.
 - Whoever gives up has `lost` once their rival is out, and that rival has `won` at once, whichever acted
   first. If both give up, both outcomes stay `gave_up`.
+- Rules 4 and 11 are about one duel. Nothing stops a builder from using a revealed maze in another.
 - Gifts cost the giver nothing, and can be given once the race has begun, until the rival is out or has
   given up.
 - An invitation works once, and lasts until its host leaves.

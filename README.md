@@ -3,7 +3,8 @@
 An HTTP service for a correspondence maze duel. Two players each draw a small maze, and are then
 dropped somewhere in the other's. They send a few steps a day, and hear only what they bump into or
 feel. The service keeps each one's map in fragments, and joins two when they share a landmark.
-Whoever brings the treasure to the exit on the earlier day wins.
+Whoever brings the treasure to the exit on the earlier day wins. Each can watch the other in the maze
+that they built, and sees the other's maze once they're out or have given up.
 
 ## Running it
 
@@ -81,6 +82,50 @@ you haven't tried. These are two fragments, before a landmark has joined them:
     +   +...+      +   +
     |   : ? :      :@  :
     +...+...+      +...+
+
+## Watching and the reveal
+
+`GET /duels/:id/watch` gives a report of your rival's walk through your maze. `GET /duels/:id/reveal`
+gives the same report of your own walk through theirs, but gets 409 `still_dark` until you're out or
+have given up. This explorer has taken one step, south:
+
+```json
+{
+  "start": {"column": 2, "row": 2},
+  "position": {"column": 2, "row": 3},
+  "shortest": 5,
+  "steps_to_go": 6,
+  "drawing": [
+    "+---+---+---+---+",
+    "| T   >   v | 1 |",
+    "+   +---+   +   +",
+    "|      .| W |   |",
+    "+---+   +   +---+",
+    "| 1  @ .      X |",
+    "+---+---+---+---+"],
+  "has_treasure": false,
+  "fragments": [{
+    "number": 1,
+    "you_are_at": {"east": 0, "south": 1},
+    "sketch": ["+...+", ":   :", "+   +", ":@  :", "+...+"],
+    "squares": [
+      {"at": {"east": 0, "south": 0}, "ground": "floor", "walls": [], "openings": ["south"]},
+      {"at": {"east": 0, "south": 1}, "ground": "floor", "walls": [], "openings": []}],
+    "origin": {"column": 2, "row": 2}}],
+  "journal": [{
+    "step": "south", "felt": "walked", "onto": "floor", "joined_fragments": false,
+    "story": "You walk south.",
+    "position": {"column": 2, "row": 3}}]
+}
+```
+
+It's the explorer's notebook with the truth added. Squares count from 1 at the north-west corner. A
+step's `position` is where it ended, and a fragment's `origin` is its east 0, south 0. `shortest` is the
+fewest steps that get out with the treasure from `start`, and `steps_to_go` is the fewest from
+`position`. In the drawing, `@` is the explorer, and `.` marks the start and wherever a step ended.
+
+**A revealed maze is no longer a secret.** If you hand it in again in another duel, or it's already in
+one, a rival who has seen it knows the way. Draw a new one each time.
 
 ## Routes
 
