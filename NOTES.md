@@ -2,7 +2,12 @@
 
 ## Open questions
 
-None.
+- Should a ride be recognized when the explorer's map can't show that it's the same one? The ticket says
+  that any step onto the same stream square or trapdoor repeats a ride. From a fragment that hasn't been
+  joined to the one where the ride was taken, that square feels like any other of its kind, so saying
+  "You know this ride" would tell the explorer where they are, against rules 2 and 4. Those rules are
+  kept, and such a ride begins a new fragment. So a stream that washes a child up beside itself still
+  begins a fragment each time, until they reach a landmark.
 
 ## Rules that must always hold
 
@@ -20,6 +25,8 @@ None.
 10. While a joining code is set, nobody gets an account without it.
 11. Once I've seen my rival's maze, I never take another step in it, even after a crash.
 12. A report shows where the explorer really went.
+13. A recognized ride never adds a fragment to my map.
+14. Remembering rides never changes where a step takes me, or who wins.
 
 ## Other rules
 
@@ -28,8 +35,18 @@ None.
 - Unused steps carry over, since a parent may spend a day on a plane.
 - Either player may give the other steps, and nobody can give them to themselves. The service doesn't
   know who the child is.
-- Only a landmark joins fragments, even where a clever player could work out the fit, as after falling
-  through the same trapdoor twice.
+- Only a landmark joins fragments, even where a clever player could work out the fit. A recognized ride
+  joins nothing, and uses up no fragment number.
+- A ride is recognized when the explorer steps, from any side, onto a square of their current fragment
+  from which they've ridden before, or onto a trapdoor of it that they fell out of after stepping onto its
+  twin. That includes the rides of any fragment that has been joined to it. Any other ride begins a new
+  fragment, even one from another square of the same stream.
+- A stream that ends on a trapdoor is remembered one way only. The first step onto the trapdoor that it
+  dropped the explorer out of is a new ride, since its twin was never stepped onto.
+- If a join shows that two remembered rides are the same, the one that was taken last, in either
+  direction, says which fragment the next one lands in.
+- Races that began before rides were remembered are redrawn as if they always had been, so their
+  fragments may have new numbers.
 - A day is 24 hours, counted from when the second maze came in. If the clock is set back, the day
   never goes back past that of the last step, or to one that a win has closed. It can go back
   before a day that has only been shown, whose steps then have to wait until that day comes again.
@@ -68,8 +85,9 @@ None.
   have left.
 - Deleting an account leaves all its duels at once. If the server's memory is full, a member who has
   dozens of them may get 507, and has to leave some first.
-- A retry gets its first reply as it was then, even if that has an old `steps_left`, or names a rival who
-  has since left. Each new request needs a new key, and a member may use 100,000 keys in 30 days.
+- A retry gets its first reply as it was then, even if that has an old `steps_left`, names a rival who
+  has since left, or is from before steps had `known_ride`. Each new request needs a new key, and a member
+  may use 100,000 keys in 30 days.
 - While `JOIN_CODE` is set, a join whose `code` is missing or differs at all gets 403 `wrong_code`,
   whatever its name and password. The code can be used any number of times. With none set, any `code` is
   ignored. Either way, one address may make up to 600 accounts an hour, each with its own quotas.
