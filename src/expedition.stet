@@ -15,6 +15,7 @@ pub data Entry {
   direction: Direction,
   feeling: Feeling,
   joined_fragments: Bool,
+  known_ride: Bool,
   milestone: Milestone?,
 }
 
@@ -128,10 +129,11 @@ pub fn Expedition.step(edit self, direction: Direction) {
   prove @notebook.agrees(@truth, @at)
   prove @truth.has_unique_landmarks()
   prove @truth.explains(@at, direction, feeling, end, @notebook.fragments.size)
-  joined_fragments = @notebook.record(direction, feeling)
+  insight = @notebook.record(direction, feeling)
+  (joined_fragments, known_ride) = (insight == :joined_fragments, insight == :known_ride)
   @at = end
   @positions.push(end)
-  if feeling is :carried(_, _) { @origins.push(end) }
+  if feeling is :carried(_, _) and not known_ride { @origins.push(end) }
 
   var milestone: Milestone? = none
   tile = @layout.plan.tile(@at)
@@ -140,7 +142,7 @@ pub fn Expedition.step(edit self, direction: Direction) {
   }
 
   if tile == :landmark(:exit) and @has_treasure { (@has_escaped, milestone) = (true, :escaped) }
-  @journal.push(Entry { direction, feeling, joined_fragments, milestone })
+  @journal.push(Entry { direction, feeling, joined_fragments, known_ride, milestone })
 }
 
 fn feel(layout: Layout, from: Spot, direction: Direction) -> Feeling {

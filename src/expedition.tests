@@ -28,7 +28,15 @@ test "the exit lets out only an explorer who has the treasure" {
 }
 
 // A slow notebook that's kept in true positions. Each fact has the number of its fragment.
-type Model { facts: List<(Int, Spot, Fact)> = [], fragment: Int = 0, begun: Int = 1 }
+type Model {
+  facts: List<(Int, Spot, Fact)> = [],
+  rides: List<ModelRide> = [],
+  fragment: Int = 0,
+  begun: Int = 1,
+}
+
+// The square that was stepped onto, and the fragments that the ride left and landed in.
+data ModelRide { onto: Spot, left: Int, landed_in: Int }
 
 fn Model.touch(edit self, plan: Plan, spot: Spot) {
   ground: Ground = match plan.squares[spot].tile {
@@ -45,22 +53,43 @@ fn Model.touch(edit self, plan: Plan, spot: Spot) {
   for edit it in @facts {
     if meeting.has(it.0) { it.0 = @fragment }
   }
+
+  for edit ride in @rides {
+    if meeting.has(ride.left) { ride.left = @fragment }
+    if meeting.has(ride.landed_in) { ride.landed_in = @fragment }
+  }
 }
 
-fn Model.step(edit self, plan: Plan, from: Spot, direction: Direction) {
+// The fragment where a ride from this square of the current one ended last time.
+fn Model.recall(self, onto: Spot) -> Int? {
+  for _, ride in reverse @rides {
+    if ride.onto == onto and ride.left == @fragment { return ride.landed_in }
+  }
+
+  none
+}
+
+// Returns whether the step repeated a ride.
+fn Model.step(edit self, plan: Plan, from: Spot, direction: Direction) -> Bool {
   passed = plain_step(plan, from, direction)
   @facts.push(
     (@fragment, from, if passed.is_empty() { :wall(direction) } else { :opening(direction) })
   )
   if passed.size > 0 { @touch(plan, passed[0]) }
-  if passed.size > 1 {
-    (@fragment, @begun) = (@begun, @begun + 1)
-    @touch(plan, passed[passed.size - 1])
-  }
+  if passed.size <= 1 { return false }
+
+  recalled = @recall(passed[0])
+  landed_in = recalled else @begun
+  @rides.push(ModelRide { onto: passed[0], left: @fragment, landed_in })
+  @fragment = landed_in
+  if recalled is not none { return true }
+  @begun += 1
+  @touch(plan, passed[passed.size - 1])
+  false
 }
 
 test "the notebook has all that was felt and no more, and joins whenever a landmark allows" {
-  var rng = random.new(2), joins = 0
+  var rng = random.new(2), joins = 0, known_rides = 0
   for _ in 0..200 {
     layout = random_maze(edit rng).layout
     start = rng.choice(layout.plan.squares.keys().filter(spot => layout.plan.is_dry(spot)))
@@ -70,8 +99,9 @@ test "the notebook has all that was felt and no more, and joins whenever a landm
     var origins: List<Spot> = [start]
     for _ in 0..rng.below(150) {
       direction = Direction.all[rng.below(4)]
-      model.step(layout.plan, expedition.at, direction)
+      is_repeat = model.step(layout.plan, expedition.at, direction)
       expedition.step(direction)
+      expect expedition.journal.last()?.known_ride == is_repeat
       if model.begun > origins.size { origins.push(expedition.at) }
     }
 
@@ -85,10 +115,11 @@ test "the notebook has all that was felt and no more, and joins whenever a landm
 
     expect Set.of(shown) == Set.of(model.facts) and Set.of(shown).size == shown.size
     here = expedition.notebook.here
-    expect here.fragment == model.fragment
+    expect here.fragment == model.fragment and expedition.origins == origins
     expect origins[here.fragment].moved(here.at.east, here.at.south) == expedition.at
     joins += expedition.journal.count(entry => entry.joined_fragments)
+    known_rides += expedition.journal.count(entry => entry.known_ride)
   }
 
-  expect joins > 200
+  expect joins > 200 and known_rides > 200
 }

@@ -16,9 +16,20 @@ pub data Offset { east: Shift = 0, south: Shift = 0 }
 pub data Mark { at: Offset, fact: Fact }
 pub data Place { fragment: Size, at: Offset }
 
+// Stepping onto `entrance` leaves the explorer on `landing`.
+data Ride { entrance: Place, landing: Place }
+
+// What a step can show about the map, beyond what was felt.
+pub type Insight = joined_fragments | known_ride
+
 // A fragment that has been joined to an older one is left empty, so the others keep their numbers.
-pub type Notebook { pub readonly fragments: List<List<Mark>>, pub readonly here: Place }
+pub type Notebook {
+  pub readonly fragments: List<List<Mark>>,
+  pub readonly here: Place,
+  rides: List<Ride> = [],  // in the order that they were taken
+}
   claim @here.fragment < @fragments.size
+  claim every ride in @rides { ride.landing.fragment < @fragments.size }
 
 // For proofs only: what really happened. It has the square where each fragment began, and each fact
 // that the explorer has felt, at its true place.
@@ -77,8 +88,7 @@ pub fn Notebook.new(start: Ground) -> Notebook {
   }
 }
 
-// Returns whether the step joined two fragments.
-pub fn Notebook.record(edit self, direction: Direction, feeling: Feeling) -> Bool {
+pub fn Notebook.record(edit self, direction: Direction, feeling: Feeling) -> Insight? {
   // The notebook goes on agreeing with every truth that's still possible. A join that was only a
   // good guess would be wrong for one of them.
   claim every truth: Truth, from: Spot, end: Spot {
@@ -89,12 +99,13 @@ pub fn Notebook.record(edit self, direction: Direction, feeling: Feeling) -> Boo
     }
   }
 
-  claim @fragments.size == old @fragments.size + if feeling is :carried(_, _) { 1 } else { 0 }
+  claim @fragments.size
+    == old @fragments.size + if feeling is :carried(_, _) and result != :known_ride { 1 } else { 0 }
 
   match feeling {
     :bumped => {
       @note(:wall(direction))
-      false
+      none
     }
     :walked(ground) => {
       @advance(direction)
@@ -103,10 +114,19 @@ pub fn Notebook.record(edit self, direction: Direction, feeling: Feeling) -> Boo
     :carried(entered, landed) => {
       @advance(direction)
       @note(:ground(entered))
-      @begin_fragment()
-      @arrive(landed)
+      @ride(landed)
     }
   }
+}
+
+// Follows the ride that begins on this square. It's known only by its place on the map, since to
+// recognize it from another fragment would tell the explorer where they are.
+fn Notebook.ride(edit self, landed: Ground) -> Insight? {
+  entrance = @here
+  known_landing = @rides.last_where(ride => ride.entrance == entrance)?.landing
+  if known_landing is some(landing) { @here = landing } else { @begin_fragment() }
+  @rides.push(Ride { entrance, landing: @here })
+  if known_landing is none { @arrive(landed) } else { :known_ride }
 }
 
 fn Notebook.note(edit self, fact: Fact) {
@@ -133,8 +153,8 @@ fn Notebook.begin_fragment(edit self) {
   @here = Place { fragment: @fragments.size - 1, at: Offset {} }
 }
 
-// Returns whether this square is a landmark that another fragment has, and so joined the two.
-fn Notebook.arrive(edit self, ground: Ground) -> Bool {
+// If this square is a landmark that another fragment has, it joins the two.
+fn Notebook.arrive(edit self, ground: Ground) -> Insight? {
   claim @fragments.size == old @fragments.size
   claim every truth: Truth, position: Spot {
     if (old self).agrees(truth, position)
@@ -145,11 +165,11 @@ fn Notebook.arrive(edit self, ground: Ground) -> Bool {
   }
 
   @note(:ground(ground))
-  :landmark(landmark) = ground else return false
-  seen = @find_elsewhere(landmark) else return false
+  :landmark(landmark) = ground else return none
+  seen = try @find_elsewhere(landmark)
   (older, newer) = if seen.fragment < @here.fragment { (seen, @here) } else { (@here, seen) }
   @join(older, newer)
-  true
+  :joined_fragments
 }
 
 fn Notebook.find_elsewhere(self, landmark: Landmark) -> Place? {
@@ -181,13 +201,24 @@ fn Notebook.join(edit self, older: Place, newer: Place) {
   }
 
   for mark in replace(edit @fragments[newer.fragment], []) {
-    at = Offset {
-      east: mark.at.east - newer.at.east + older.at.east,
-      south: mark.at.south - newer.at.south + older.at.south,
-    }
-
+    at = Place { fragment: newer.fragment, at: mark.at }.after_join(older, newer).at
     @fragments[older.fragment].push_unique(Mark { at, fact: mark.fact })
   }
 
+  @rides = @rides.map(ride => Ride {
+    entrance: ride.entrance.after_join(older, newer),
+    landing: ride.landing.after_join(older, newer),
+  })
+
   @here = older
+}
+
+fn Place.after_join(self, older: Place, newer: Place) -> Place {
+  if @fragment != newer.fragment { return self }
+  at = Offset {
+    east: @at.east - newer.at.east + older.at.east,
+    south: @at.south - newer.at.south + older.at.south,
+  }
+
+  Place { fragment: older.fragment, at }
 }
