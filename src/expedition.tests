@@ -35,8 +35,9 @@ type Model {
   begun: Int = 1,
 }
 
-// The square that was stepped onto, and the fragments that the ride left and landed in.
-data ModelRide { onto: Spot, left: Int, landed_in: Int }
+// The square that was stepped onto, its twin if it's a trapdoor, and the fragments that the ride
+// left and landed in.
+data ModelRide { onto: Spot, twin: Spot?, left: Int, landed_in: Int }
 
 fn Model.touch(edit self, plan: Plan, spot: Spot) {
   ground: Ground = match plan.squares[spot].tile {
@@ -64,6 +65,7 @@ fn Model.touch(edit self, plan: Plan, spot: Spot) {
 fn Model.recall(self, onto: Spot) -> Int? {
   for _, ride in reverse @rides {
     if ride.onto == onto and ride.left == @fragment { return ride.landed_in }
+    if ride.twin == onto and ride.landed_in == @fragment { return ride.left }
   }
 
   none
@@ -80,7 +82,8 @@ fn Model.step(edit self, plan: Plan, from: Spot, direction: Direction) -> Bool {
 
   recalled = @recall(passed[0])
   landed_in = recalled else @begun
-  @rides.push(ModelRide { onto: passed[0], left: @fragment, landed_in })
+  twin = if plan.squares[passed[0]].tile is :trapdoor(_) { some(passed[1]) } else { none }
+  @rides.push(ModelRide { onto: passed[0], twin, left: @fragment, landed_in })
   @fragment = landed_in
   if recalled is not none { return true }
   @begun += 1

@@ -518,9 +518,9 @@ test "Bo can't tell where he is, or anything else that he hasn't felt" with scen
 
       _ = submit(bo, duel, lookalikes.original())
       told = walk(bo, duel, lookalikes.steps)
-      expect List.filled_by(7, i => told.text_at("steps.{i}.felt")).join(" ")
-        == "bumped swept fell walked fell walked swept"
-      expect told.json_at("steps.5.joined_fragments") == "true"
+      expect List.filled_by(8, i => told.text_at("steps.{i}.felt")).join(" ")
+        == "bumped swept swept fell walked fell walked swept"
+      expect told.json_at("steps.2.joined_fragments") == "true"
       expect walk(bo, duel, "nn").text_at("error") == "too_many_steps"
       expect submit(bo, duel, lookalikes.original()).text_at("error") == "already_begun"
       expect bo.post("{duel}/gifts", `{"steps":1}`).status() == 200
@@ -832,7 +832,7 @@ test "a builder watches their rival from the start to the way out" with scenario
     expect_conflict(give_up(guest, duel), "escaped")
     seen = host.get("{duel}/watch")
     expect seen.int_at("shortest") == 5 and seen.int_at("steps_to_go") == 0
-    expect origins(seen) == [(1, (2, 2)), (2, (4, 1)), (3, (1, 3)), (4, (3, 2))]
+    expect origins(seen) == [(1, (2, 2)), (2, (4, 1)), (3, (3, 2))]
     expect_drawing(seen, [
       "+---+---+---+---+",
       "| T.  >   v | 1.|",

@@ -114,18 +114,21 @@ pub fn Notebook.record(edit self, direction: Direction, feeling: Feeling) -> Ins
     :carried(entered, landed) => {
       @advance(direction)
       @note(:ground(entered))
-      @ride(landed)
+      @ride(entered, landed)
     }
   }
 }
 
 // Follows the ride that begins on this square. It's known only by its place on the map, since to
 // recognize it from another fragment would tell the explorer where they are.
-fn Notebook.ride(edit self, landed: Ground) -> Insight? {
+fn Notebook.ride(edit self, entered: Ground, landed: Ground) -> Insight? {
   entrance = @here
   known_landing = @rides.last_where(ride => ride.entrance == entrance)?.landing
   if known_landing is some(landing) { @here = landing } else { @begin_fragment() }
   @rides.push(Ride { entrance, landing: @here })
+
+  // A stream that ends on a trapdoor has no way back, so this goes by what was stepped onto.
+  if entered is :trapdoor { @rides.push(Ride { entrance: @here, landing: entrance }) }
   if known_landing is none { @arrive(landed) } else { :known_ride }
 }
 

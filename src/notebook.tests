@@ -57,11 +57,11 @@ test "squares that only feel alike join nothing, and nor do two different landma
   var notebook = Notebook(well)
   for _ in 0..2 {
     expect notebook.record(:east, fall(:trapdoor)) is none
-    expect notebook.record(:west, :walked(:floor)) is none
+    expect notebook.record(:north, :walked(:floor)) is none
   }
 
   expect notebook.record(:west, :walked(:landmark(:bell))) is none
-  expect notebook.sizes() == [3, 4, 5]
+  expect notebook.sizes() == [3, 5, 5]
 }
 
 test "a ride is known from any side, and after a join has moved both of its ends" {
@@ -97,4 +97,23 @@ test "when a join shows that two rides are the same, the later says where it lan
   _ = notebook.record(:west, :walked(:floor))
   expect notebook.record(:south, :walked(well)) == :joined_fragments
   expect notebook.record(:east, sweep(:floor)) == :known_ride and notebook.here == place(3, 0, 0)
+}
+
+test "a trapdoor is known both ways" {
+  var notebook = Notebook(:floor)
+  expect notebook.record(:west, fall(:trapdoor)) is none
+  _ = notebook.record(:south, :walked(:floor))
+  expect notebook.record(:north, fall(:trapdoor)) == :known_ride
+  expect notebook.here == place(0, -1, 0)
+    and notebook.fragments[1].has(mark(0, 1, :opening(:north)))
+  _ = notebook.record(:east, :walked(:floor))
+  expect notebook.record(:west, fall(:trapdoor)) == :known_ride
+  expect notebook.here == place(1, 0, 0) and notebook.fragments.size == 2
+}
+
+test "a trapdoor that a stream dropped the explorer out of doesn't lead back to the stream" {
+  var notebook = Notebook(:floor)
+  _ = notebook.record(:east, sweep(:trapdoor))
+  _ = notebook.record(:south, :walked(:floor))
+  expect notebook.record(:north, fall(:trapdoor)) is none and notebook.here == place(2, 0, 0)
 }
