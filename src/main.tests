@@ -6,7 +6,8 @@ import server/request_search
 import server/scenarios { Reply, TestClient, anonymous, as_user, day, kill, start, wait }
 import server/two_worlds
 import ./lookalikes
-import ./samples { open_hall, open_room, river_cave, steps_of }
+import ./samples { bell_hall, open_hall, open_room, river_cave, steps_of }
+import ./sketch { FragmentReply }
 
 fn with_server(scenario: fn()) { scenarios.run(main, scenario) }
 
@@ -521,6 +522,7 @@ test "Bo can't tell where he is, or anything else that he hasn't felt" with scen
       expect List.filled_by(8, i => told.text_at("steps.{i}.felt")).join(" ")
         == "bumped swept swept fell walked fell walked swept"
       expect told.json_at("steps.2.joined_fragments") == "true"
+      expect known_rides(told, "steps") == [5]
       expect walk(bo, duel, "nn").text_at("error") == "too_many_steps"
       expect submit(bo, duel, lookalikes.original()).text_at("error") == "already_begun"
       expect bo.post("{duel}/gifts", `{"steps":1}`).status() == 200
@@ -689,11 +691,11 @@ test "no sequence of requests breaks a rule" (seed: request_search.Seed) with sc
 const cave_terms = `{"width":4,"height":3,"steps_per_day":20}`
 const out_of_the_hall = "nnwwwsseee"
 
-// The guest explores the river cave, and the host explores the open hall.
-fn start_cave_race() -> (TestClient, TestClient, Text) {
+// The guest explores `cave`, and the host explores the open hall.
+fn start_cave_race(cave: [Text] = river_cave) -> (TestClient, TestClient, Text) {
   (host, guest) = (sign_up("ann"), sign_up("bo"))
   duel = pair_up(host, guest, cave_terms)
-  expect submit(host, duel, river_cave).status() == 200
+  expect submit(host, duel, cave).status() == 200
   expect submit(guest, duel, open_hall).text_at("status") == "racing"
   (host, guest, duel)
 }
@@ -999,6 +1001,103 @@ test "whatever fails, nobody takes a step in a maze that they've seen" with scen
       expect_conflict(walk(ann, duel, "n"), if by_giving_up { "gave_up" } else { "escaped" })
       expect ann.get("{duel}/reveal").body == seen.body
     }
+  })
+}
+
+// Starts for `with_starts_on`, in the river cave and in the bell hall.
+const east_of_the_trapdoor = 6
+const on_the_bell = 0
+
+// Which steps in this list were known rides, counting from 0.
+fn known_rides(reply: Reply, list: Str) -> List<Int> {
+  var known = List<Int>()
+  for i in 0..reply.int_at("{list}.size") {
+    if json.decode<Bool>(reply.json_at("{list}.{i}.known_ride")) { known.push(i) }
+  }
+
+  known
+}
+
+// Each fragment's number, and where the explorer is in it.
+fn whereabouts(notebook: Reply) -> List<Text> {
+  json.decode<List<FragmentReply>>(notebook.json_at("fragments")).map(fragment => {
+    at = fragment.you_are_at else return "{fragment.number}"
+    "{fragment.number} at {at.east}, {at.south}"
+  })
+}
+
+fn expect_sketch(notebook: Reply, fragment: Int, lines: [Text]) {
+  expect notebook.json_at("fragments.{fragment}.sketch") == json.encode(lines)
+}
+
+test "a pair of trapdoors leaves two fragments, however often it's used, even across a restart"
+    with scenarios {
+  with_starts_on(east_of_the_trapdoor, () => {
+    (host, guest, duel) = start_cave_race()
+    var told = walk(guest, duel, "wsn")
+    expect known_rides(told, "steps") == [2] and told.json_at("steps.2.joined_fragments") == "false"
+    expect told.text_at("steps.2.story")
+      == "A trapdoor to the north swings open! You tumble out of another one. You know this ride, and find your place on your map."
+    expect whereabouts(guest.get("{duel}/notebook")) == ["1 at -1, 0", "2"]
+
+    expect known_rides(walk(guest, duel, "ew"), "steps") == [1]
+
+    // Only the steps are saved, so this is also how a race from an earlier release is opened.
+    if each(true, false) {
+      kill()
+      start([])
+    }
+
+    (notebook, seen) = (guest.get("{duel}/notebook"), host.get("{duel}/watch"))
+    for shown in [notebook, seen] {
+      expect whereabouts(shown) == ["1", "2 at 0, 0"] and known_rides(shown, "journal") == [2, 4]
+      expect_sketch(shown, 0, ["+...+...+", ": O     :", "+...+...+"])
+      expect_sketch(shown, 1, ["+...+", ":@O :", "+   +", ":   :", "+...+"])
+    }
+
+    expect origins(seen) == [(1, (2, 3)), (2, (4, 1))]
+    expect guest.get(duel).int_at("race.steps_taken") == 5
+    expect_steps_left(guest, duel, 15)
+
+    told = walk(guest, duel, "snenwne")
+    expect known_rides(told, "steps") == [1] and told.text_at("steps.6.onto") == "well"
+    expect whereabouts(guest.get("{duel}/notebook")) == ["1", "2", "3 at 0, 0"]
+  })
+}
+
+test "a stream's square is known from another side, but its other square isn't" with scenarios {
+  with_starts_on(on_the_bell, () => {
+    (_, guest, duel) = start_cave_race(bell_hall)
+    told = walk(guest, duel, "snww")
+    expect known_rides(told, "steps") == [] and told.json_at("steps.3.joined_fragments") == "true"
+    expect known_rides(walk(guest, duel, "wse"), "steps") == [2]
+    notebook = guest.get("{duel}/notebook")
+    expect whereabouts(notebook) == ["1 at 2, 1"]
+    expect_sketch(notebook, 0, [
+      "+...+...+...+...+",
+      ": T   B         :",
+      "+   +   +...+   +",
+      ":     > : ? :@  :",
+      "+...+...+...+...+",
+    ])
+
+    expect known_rides(walk(guest, duel, "nws"), "steps") == []
+    expect whereabouts(guest.get("{duel}/notebook")) == ["1", "3 at 0, 0"]
+  })
+}
+
+test "a known ride can end at the exit, and let the explorer out" with scenarios {
+  with_starts_on(on_the_bell, () => {
+    (_, guest, duel) = start_cave_race(bell_hall)
+    expect walk(guest, duel, "eesswwnne").json_at("steps.8.joined_fragments") == "true"
+    out = walk(guest, duel, "eessww")
+    expect known_rides(out, "steps") == [5] and out.json_at("steps.5.joined_fragments") == "false"
+    expect out.text_at("race.outcome") == "escaped"
+    expect out.text_at("steps.5.story")
+      == "Splash! A stream to the west pulls you west, and you wash up somewhere. You feel the ladder of the exit. You know this ride, and find your place on your map. You climb out with the treasure!"
+
+    revealed = guest.get("{duel}/reveal")
+    expect origins(revealed) == [(1, (2, 1))] and known_rides(revealed, "journal") == [14]
   })
 }
 

@@ -28,6 +28,17 @@ pub const open_hall: List<Text> = [
   "+---+---+---+---+",
 ]
 
+// It's the size of the river cave. One stream has two squares, and the other ends at the exit.
+pub const bell_hall: List<Text> = [
+  "+---+---+---+---+",
+  "| T   B         |",
+  "+   +   +   +   +",
+  "|     >   >     |",
+  "+   +   +   +   +",
+  "| X   <         |",
+  "+---+---+---+---+",
+]
+
 pub fn plan_of(lines: [Text]) -> Plan {
   drawing.read_plan(lines, lines[0].size / 4, lines.size / 2)
 }

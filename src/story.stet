@@ -14,6 +14,7 @@ pub data StepReply is Json {
   current: Direction?,
   onto: Text?,
   joined_fragments: Bool,
+  known_ride: Bool,
   story: Text,
 }
 
@@ -40,6 +41,7 @@ pub fn step_reply(entry: Entry) -> StepReply {
     current,
     onto,
     joined_fragments: entry.joined_fragments,
+    known_ride: entry.known_ride,
     story: tell(entry),
   }
 }
@@ -58,6 +60,10 @@ fn tell(entry: Entry) -> Text {
 
   if entry.joined_fragments {
     story.add(" You've been here before: two pieces of your map fit together.")
+  }
+
+  if entry.known_ride {
+    story.add(" You know this ride, and find your place on your map.")
   }
 
   match entry.milestone {
