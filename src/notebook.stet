@@ -113,23 +113,33 @@ pub fn Notebook.record(edit self, direction: Direction, feeling: Feeling) -> Ins
     }
     :carried(entered, landed) => {
       @advance(direction)
-      @note(:ground(entered))
       @ride(entered, landed)
     }
   }
 }
 
-// Follows the ride that begins on this square. It's known only by its place on the map, since to
-// recognize it from another fragment would tell the explorer where they are.
+// Follows the ride that begins on this square.
 fn Notebook.ride(edit self, entered: Ground, landed: Ground) -> Insight? {
   entrance = @here
-  known_landing = @rides.last_where(ride => ride.entrance == entrance)?.landing
+  known_landing = @recall_landing(entered)
+  @note(:ground(entered))
   if known_landing is some(landing) { @here = landing } else { @begin_fragment() }
   @rides.push(Ride { entrance, landing: @here })
 
   // A stream that ends on a trapdoor has no way back, so this goes by what was stepped onto.
   if entered is :trapdoor { @rides.push(Ride { entrance: @here, landing: entrance }) }
   if known_landing is none { @arrive(landed) } else { :known_ride }
+}
+
+// Where a ride from this square landed last time. A ride is known only by its place on the map,
+// since to recognize it from another fragment would tell the explorer where they are.
+fn Notebook.recall_landing(self, entered: Ground) -> Place? {
+  // A square that's new to this fragment has no ride, and there may be thousands to search.
+  if not @fragments[@here.fragment].has(Mark { at: @here.at, fact: :ground(entered) }) {
+    return none
+  }
+
+  @rides.last_where(ride => ride.entrance == @here)?.landing
 }
 
 fn Notebook.note(edit self, fact: Fact) {
