@@ -3,7 +3,7 @@
 part secrecy/expedition
 
 import ./grid { Direction, Spot }
-import ./layout { Layout }
+import ./layout { Layout, trapdoors_work_both_ways }
 import ./notebook { Fact, Feeling, Ground, Notebook, Truth }
 import ./plan { Plan, Tile }
 import ./progress { origins_after, positions_after, Progress, progress_after }
@@ -35,6 +35,7 @@ pub type Expedition {
   // The notebook has only what the explorer has felt, in the right places, and all of that is true.
   claim @notebook.agrees(@truth, @at)
   claim every it in @truth.felt { is_true(@layout.plan, it.0, it.1) }
+  claim every it in @truth.rides { @layout.lands_on(it.0, it.1) }
   claim @truth.origins == @origins and @origins.size == @notebook.fragments.size
 
 spec fn is_true(plan: Plan, spot: Spot, fact: Fact) -> Bool {
@@ -60,7 +61,21 @@ spec fn felt_in_step(layout: Layout, from: Spot, direction: Direction) -> [(Spot
   ]
 }
 
+// The entrance and landing of any ride in this step. A trapdoor counts both ways.
+spec fn rides_in_step(layout: Layout, from: Spot, direction: Direction) -> [(Spot, Spot)] {
+  next = layout.plan.beyond(from, direction) else return []
+  end = layout.after_step(from, direction)
+  match layout.plan.tile(next) {
+    some(:stream(_)) => [(next, end)]
+    some(:trapdoor(_)) => [(next, end), (end, next)]
+    else => []
+  }
+}
+
 pub spec fn Expedition.is_in(self, layout: Layout) -> Bool { identical(@layout, layout) }
+
+// Whether each step was told as a known ride.
+pub spec fn Expedition.known_rides(self) -> [Bool] { @journal.map(entry => entry.known_ride) }
 
 pub fn Expedition.progress(self) -> Progress {
   Progress { at: @at, has_treasure: @has_treasure, has_escaped: @has_escaped }
@@ -84,7 +99,10 @@ pub proof fn records_are_true(layout: Layout, start: Spot, steps: [Direction]) {
   spec walked = expedition_after(layout, start, steps)
   claim if walked is some(it) { it.journal.size == steps.size }
   claim if walked is some(it) { it.positions == positions_after(layout, start, steps) }
-  claim if walked is some(it) { it.origins == origins_after(layout, start, steps) }
+  claim if walked is some(it) {
+    it.origins == origins_after(layout, start, steps, it.known_rides())
+  }
+
   claim if walked is some(it) { fits_maze(it.notebook, it.origins, layout.plan, it.at) }
 
   decreases steps.size
@@ -96,10 +114,11 @@ pub fn Expedition.new(layout: Layout, start: Spot) -> Expedition {
   require layout.plan.is_dry(start)
   claim result.at == start
     and result.truth.felt == [(start, :ground(ground_at(layout.plan, start)))]
+  claim result.truth.rides.is_empty()
   claim not result.has_treasure and not result.has_escaped
 
   ground = ground_at(layout.plan, start)
-  spec first = Truth { origins: [start], felt: [(start, :ground(ground))] }
+  spec first = Truth { origins: [start], felt: [(start, :ground(ground))], rides: [] }
   Expedition {
     layout,
     at: start,
@@ -114,26 +133,41 @@ pub fn Expedition.step(edit self, direction: Direction) {
   claim @at == @layout.after_step(old @at, direction)
   claim @positions == old @positions + [@at] and @journal.size == old @journal.size + 1
   claim @truth.felt == old @truth.felt + felt_in_step(@layout, old @at, direction)
+  claim @truth.rides == old @truth.rides + rides_in_step(@layout, old @at, direction)
   claim @has_treasure == (old @has_treasure or @layout.plan.tile(@at) == :landmark(:treasure))
   claim @has_escaped
     == (old @has_escaped or (@has_treasure and @layout.plan.tile(@at) == :landmark(:exit)))
 
+  // A known ride is one that the explorer has really taken before, and it adds no fragment.
+  claim if @journal.last() is some(told) and told.known_ride {
+    not told.joined_fragments
+      and @notebook.has_fragments_of(old @notebook)
+      and any ride in (old @truth).rides { ride.0 == @layout.plan.beyond(old @at, direction) }
+  }
+
   (feeling, end) = (feel(@layout, @at, direction), @layout.after_step(@at, direction))
+  spec notebook_before = @notebook
+  insight = @notebook.record(direction, feeling)
+  (joined_fragments, known_ride) = (insight == :joined_fragments, insight == :known_ride)
+  if feeling is :carried(_, _) and not known_ride { @origins.push(end) }
   @truth = proof_only(
     Truth {
-      origins: if feeling is :carried(_, _) { @truth.origins + [end] } else { @truth.origins },
+      origins: @origins,
       felt: @truth.felt + felt_in_step(@layout, @at, direction),
+      rides: @truth.rides + rides_in_step(@layout, @at, direction),
     }
   )
 
-  prove @notebook.agrees(@truth, @at)
+  proof if feeling is :carried(:trapdoor, _) and @layout.plan.beyond(@at, direction) is some(next) {
+    trapdoors_work_both_ways(@layout, next, end)
+  }
+
+  prove notebook_before.agrees(@truth, @at)
   prove @truth.has_unique_landmarks()
-  prove @truth.explains(@at, direction, feeling, end, @notebook.fragments.size)
-  insight = @notebook.record(direction, feeling)
-  (joined_fragments, known_ride) = (insight == :joined_fragments, insight == :known_ride)
+  prove @truth.has_fixed_landings()
+  prove @truth.explains(@at, direction, feeling, end)
   @at = end
   @positions.push(end)
-  if feeling is :carried(_, _) and not known_ride { @origins.push(end) }
 
   var milestone: Milestone? = none
   tile = @layout.plan.tile(@at)

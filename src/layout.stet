@@ -134,6 +134,19 @@ pub fn Layout.after_step(self, from: Spot, direction: Direction) -> Spot {
   @landings.get(next) else next
 }
 
+pub spec fn Layout.lands_on(self, entrance: Spot, landing: Spot) -> Bool {
+  @landings.get(entrance) == landing
+}
+
+// A trapdoor's twin leads back to it.
+pub proof fn trapdoors_work_both_ways(layout: Layout, a: Spot, b: Spot) {
+  require layout.plan.tile(a) is some(:trapdoor(_)) and layout.lands_on(a, b)
+  claim layout.lands_on(b, a)
+
+  ride_ends_on_shore(layout.plan, a, 0, longest_ride)
+  ride_ends_on_shore(layout.plan, b, 0, longest_ride)
+}
+
 // The rule allows only one end to a step, and that's the one that the referee gives.
 pub proof fn steps_go_as_planned(layout: Layout, from: Spot, direction: Direction, end: Spot) {
   claim is_step(layout.plan, from, direction, end) == (layout.after_step(from, direction) == end)

@@ -4,6 +4,8 @@
 // What must never happen, and what stops it:
 // - An explorer gets stuck. A race takes only a Maze, whose claims rule that out.
 // - A notebook shows what wasn't felt, or guesses at a join. An Expedition's claims rule that out.
+// - A known ride is a guess, adds a fragment or changes where a step ends. The claims of
+//   `Expedition.step` rule that out.
 // - Someone takes steps that they weren't given. A Race's claim rules that out.
 // - Someone is shown steps that they can't take. The claims of `Race.walk` rule that out.
 // - A retry takes a step twice. Its idempotency key outlasts the login that it was sent with.

@@ -28,12 +28,17 @@ pub type Notebook {
   pub readonly here: Place,
   rides: List<Ride> = [],  // in the order that they were taken
 }
-  claim @here.fragment < @fragments.size
-  claim every ride in @rides { ride.landing.fragment < @fragments.size }
+  claim is_on_map(@fragments, @here)
+  claim every ride in @rides { is_on_map(@fragments, ride.landing) }
 
-// For proofs only: what really happened. It has the square where each fragment began, and each fact
-// that the explorer has felt, at its true place.
-pub spec data Truth { origins: List<Spot>, felt: List<(Spot, Fact)> }
+spec fn is_on_map(fragments: [List<Mark>], place: Place) -> Bool {
+  place.fragment < fragments.size and not fragments[place.fragment].is_empty()
+}
+
+// For proofs only: what really happened. It has the square where each fragment began, each fact
+// that the explorer has felt, at its true place, and the entrance and landing of each ride that
+// they took.
+pub spec data Truth { origins: List<Spot>, felt: List<(Spot, Fact)>, rides: List<(Spot, Spot)> }
 
 pub spec fn Truth.spot(self, fragment: Int, at: Offset) -> Spot? {
   if 0 <= fragment < @origins.size { @origins[fragment].moved(at.east, at.south) } else { none }
@@ -41,6 +46,16 @@ pub spec fn Truth.spot(self, fragment: Int, at: Offset) -> Spot? {
 
 pub spec fn Truth.has_felt(self, spot: Spot?, fact: Fact) -> Bool {
   spot is some(there) and @felt.has((there, fact))
+}
+
+pub spec fn Truth.has_ridden(self, entrance: Spot?, landing: Spot?) -> Bool {
+  entrance is some(from) and landing is some(to) and @rides.has((from, to))
+}
+
+pub spec fn Truth.has_fixed_landings(self) -> Bool {
+  every entrance: Spot, a: Spot, b: Spot {
+    if @rides.has((entrance, a)) and @rides.has((entrance, b)) { a == b }
+  }
 }
 
 pub spec fn Truth.has_unique_landmarks(self) -> Bool {
@@ -52,15 +67,13 @@ pub spec fn Truth.has_unique_landmarks(self) -> Bool {
   }
 }
 
-// Whether a step from `from` to `end` could have felt like this. If the explorer was carried off,
-// they landed where `new_fragment` begins.
+// Whether a step from `from` to `end` could have felt like this.
 pub spec fn Truth.explains(
   self,
   from: Spot,
   direction: Direction,
   feeling: Feeling,
   end: Spot,
-  new_fragment: Int,
 ) -> Bool {
   next = from.moved(direction.column_change, direction.row_change)
   match feeling {
@@ -68,16 +81,45 @@ pub spec fn Truth.explains(
     :walked(ground) =>
       @has_felt(from, :opening(direction)) and @has_felt(next, :ground(ground)) and next == end
     :carried(entered, landed) => @has_felt(from, :opening(direction))
-      and @has_felt(next, :ground(entered))
-      and @has_felt(end, :ground(landed))
-      and @spot(new_fragment, Offset {}) == end
+      and next is some(entrance)
+      and @explains_ride(entrance, entered, end, landed)
   }
 }
 
-// Every mark was felt just where its fragment puts it, and the explorer really is at `position`.
+spec fn Truth.explains_ride(
+  self,
+  entrance: Spot,
+  entered: Ground,
+  end: Spot,
+  landed: Ground,
+) -> Bool {
+  @has_felt(entrance, :ground(entered))
+    and @has_felt(end, :ground(landed))
+    and @has_ridden(entrance, end)
+    and if entered is :trapdoor { @has_ridden(end, entrance) }
+}
+
+// Every mark was felt just where its fragment puts it, every ride went just where the map says, and
+// the explorer really is at `position`.
 pub spec fn Notebook.agrees(self, truth: Truth, position: Spot) -> Bool {
-  truth.spot(@here.fragment, @here.at) == position and every fragment, marks in @fragments {
-    every mark in marks { truth.has_felt(truth.spot(fragment, mark.at), mark.fact) }
+  truth.spot(@here.fragment, @here.at) == position
+    and every fragment, marks in @fragments {
+      every mark in marks { truth.has_felt(truth.spot(fragment, mark.at), mark.fact) }
+    }
+    and every ride in @rides { ride.is_in(truth) }
+}
+
+spec fn Ride.is_in(self, truth: Truth) -> Bool {
+  truth.has_ridden(
+    truth.spot(@entrance.fragment, @entrance.at),
+    truth.spot(@landing.fragment, @landing.at),
+  )
+}
+
+// The two have the same fragments, leaving out any that have been joined to another.
+pub spec fn Notebook.has_fragments_of(self, other: Notebook) -> Bool {
+  @fragments.size == other.fragments.size and every fragment, marks in @fragments {
+    marks.is_empty() == other.fragments[fragment].is_empty()
   }
 }
 
@@ -89,18 +131,31 @@ pub fn Notebook.new(start: Ground) -> Notebook {
 }
 
 pub fn Notebook.record(edit self, direction: Direction, feeling: Feeling) -> Insight? {
-  // The notebook goes on agreeing with every truth that's still possible. A join that was only a
-  // good guess would be wrong for one of them.
+  spec is_new_ride = feeling is :carried(_, _) and result != :known_ride
+
+  // The notebook goes on agreeing with every truth that's still possible. A join or a known ride
+  // that was only a good guess would be wrong for one of them.
   claim every truth: Truth, from: Spot, end: Spot {
     if (old self).agrees(truth, from)
         and truth.has_unique_landmarks()
-        and truth.explains(from, direction, feeling, end, old @fragments.size) {
+        and truth.has_fixed_landings()
+        and truth.explains(from, direction, feeling, end)
+        and (not is_new_ride or truth.spot(old @fragments.size, Offset {}) == end) {
       @agrees(truth, end)
     }
   }
 
-  claim @fragments.size
-    == old @fragments.size + if feeling is :carried(_, _) and result != :known_ride { 1 } else { 0 }
+  claim @fragments.size == old @fragments.size + if is_new_ride { 1 } else { 0 }
+  claim if result == :known_ride { feeling is :carried(_, _) and @has_fragments_of(old self) }
+
+  // A ride is known only if it had really been taken before this step.
+  claim every truth: Truth, from: Spot {
+    if result == :known_ride and (old self).agrees(truth, from) {
+      any ride in truth.rides {
+        ride.0 == from.moved(direction.column_change, direction.row_change)
+      }
+    }
+  }
 
   match feeling {
     :bumped => {
@@ -120,10 +175,25 @@ pub fn Notebook.record(edit self, direction: Direction, feeling: Feeling) -> Ins
 
 // Follows the ride that begins on this square.
 fn Notebook.ride(edit self, entered: Ground, landed: Ground) -> Insight? {
+  claim @fragments.size == old @fragments.size + if result == :known_ride { 0 } else { 1 }
+  claim if result == :known_ride {
+    @has_fragments_of(old self) and any ride in old @rides { ride.entrance == old @here }
+  }
+
+  claim every truth: Truth, from: Spot, end: Spot {
+    if (old self).agrees(truth, from)
+        and truth.has_unique_landmarks()
+        and truth.has_fixed_landings()
+        and truth.explains_ride(from, entered, end, landed)
+        and (result == :known_ride or truth.spot(old @fragments.size, Offset {}) == end) {
+      @agrees(truth, end)
+    }
+  }
+
   entrance = @here
   known_landing = @recall_landing(entered)
   @note(:ground(entered))
-  if known_landing is some(landing) { @here = landing } else { @begin_fragment() }
+  if known_landing is some(landing) { @here = landing } else { @begin_fragment(landed) }
   @rides.push(Ride { entrance, landing: @here })
 
   // A stream that ends on a trapdoor has no way back, so this goes by what was stepped onto.
@@ -143,7 +213,7 @@ fn Notebook.recall_landing(self, entered: Ground) -> Place? {
 }
 
 fn Notebook.note(edit self, fact: Fact) {
-  claim @here == old @here and @fragments.size == old @fragments.size
+  claim @here == old @here and @rides == old @rides and @has_fragments_of(old self)
   claim every truth: Truth, position: Spot {
     if (old self).agrees(truth, position) and truth.has_felt(position, fact) {
       @agrees(truth, position)
@@ -161,14 +231,14 @@ fn Notebook.advance(edit self, direction: Direction) {
   }
 }
 
-fn Notebook.begin_fragment(edit self) {
-  @fragments.push([])
+fn Notebook.begin_fragment(edit self, ground: Ground) {
+  @fragments.push([Mark { at: Offset {}, fact: :ground(ground) }])
   @here = Place { fragment: @fragments.size - 1, at: Offset {} }
 }
 
 // If this square is a landmark that another fragment has, it joins the two.
 fn Notebook.arrive(edit self, ground: Ground) -> Insight? {
-  claim @fragments.size == old @fragments.size
+  claim @fragments.size == old @fragments.size and result != :known_ride
   claim every truth: Truth, position: Spot {
     if (old self).agrees(truth, position)
         and truth.has_felt(position, :ground(ground))
@@ -203,7 +273,8 @@ fn Notebook.find_elsewhere(self, landmark: Landmark) -> Place? {
 
 // Moves the newer fragment into the older. Both places are the square that the explorer is on.
 fn Notebook.join(edit self, older: Place, newer: Place) {
-  require older.fragment < @fragments.size and newer.fragment < @fragments.size
+  require older.fragment < newer.fragment < @fragments.size
+  require not @fragments[older.fragment].is_empty()
   claim @fragments.size == old @fragments.size
   claim every truth: Truth, position: Spot {
     if (old self).agrees(truth, position)

@@ -30,15 +30,21 @@ pub spec fn positions_after(layout: Layout, start: Spot, steps: [Direction]) -> 
 }
 
 // Where each fragment begins: at the start, and wherever a stream or a trapdoor leaves the
-// explorer.
-pub spec fn origins_after(layout: Layout, start: Spot, steps: [Direction]) -> [Spot] {
+// explorer, unless that step was a known ride.
+pub spec fn origins_after(
+  layout: Layout,
+  start: Spot,
+  steps: [Direction],
+  known_rides: [Bool],
+) -> [Spot] {
   last = steps.last() else return [start]
+  is_known = known_rides.last() else return [start]
   earlier = steps[..steps.size - 1]
   from = progress_after(layout, start, earlier).at
   is_carried = layout.plan.beyond(from, last) is some(next)
     and layout.plan.tile(next) is some(:stream(_) | :trapdoor(_))
-  origins_after(layout, start, earlier)
-    + if is_carried { [layout.after_step(from, last)] } else { [] }
+  origins_after(layout, start, earlier, known_rides[..known_rides.size - 1])
+    + if is_carried and not is_known { [layout.after_step(from, last)] } else { [] }
 }
 
 // This is a loop so that it can be run when a race is loaded.

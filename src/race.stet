@@ -467,7 +467,7 @@ spec fn Report.is_true_of(self, explorer: Explorer) -> Bool {
     and @position == explorer.progress(steps).at
     and @positions == positions_after(layout, start, steps)
     and @positions.size == @findings.journal.size
-    and @origins == origins_after(layout, start, steps)
+    and @origins == origins_after(layout, start, steps, walked.known_rides())
     and fits_maze(@findings.notebook, @origins, @plan, @position)
     and is_fewest(layout, Progress { at: start }, @shortest)
     and is_fewest(layout, explorer.progress(steps), @steps_to_go)
