@@ -1086,6 +1086,20 @@ test "a stream's square is known from another side, but its other square isn't" 
   })
 }
 
+// To recognize this ride would show the explorer how their two fragments fit.
+test "the same stream square isn't known from a fragment that hasn't been joined" with scenarios {
+  with_starts_on(on_the_bell, () => {
+    (host, guest, duel) = start_cave_race(bell_hall)
+    expect known_rides(walk(guest, duel, "esw"), "steps") == []
+    expect whereabouts(guest.get("{duel}/notebook")) == ["1", "2", "3 at 0, 0"]
+    expect origins(host.get("{duel}/watch")) == [(1, (2, 1)), (2, (4, 2)), (3, (4, 2))]
+
+    // Back in the first fragment, by way of the bell, the map does show that square.
+    expect known_rides(walk(guest, duel, "nwwes"), "steps") == [4]
+    expect whereabouts(guest.get("{duel}/notebook")) == ["1", "2 at 0, 0"]
+  })
+}
+
 test "a known ride can end at the exit, and let the explorer out" with scenarios {
   with_starts_on(on_the_bell, () => {
     (_, guest, duel) = start_cave_race(bell_hall)
