@@ -73,15 +73,27 @@ North is up. A wall is `---` or `|`, and the outer wall has no gaps.
 A maze is refused, with the square at fault, unless the treasure and the exit can be reached from
 every square that isn't a stream.
 
-Each stream or trapdoor that carries you off begins a new fragment of your map. In a fragment's
-sketch, `@` is you, `O` is a trapdoor, `?` is a square that you haven't felt, and dots are a side that
-you haven't tried. These are two fragments, before a landmark has joined them:
+A ride on a stream or a trapdoor begins a new fragment of your map, unless your notebook recognizes it.
+In a fragment's sketch, `@` is you, `O` is a trapdoor, `?` is a square that you haven't felt, and dots
+are a side that you haven't tried. These are two fragments, before a landmark has joined them:
 
     +...+...+      +...+
     : T   > :      : W :
     +   +...+      +   +
     |   : ? :      :@  :
     +...+...+      +...+
+
+Your notebook remembers each ride, even after a join. Step onto the same stream square or trapdoor of
+your fragment again, from any side, and you're put back on the fragment and the square where you landed
+last time. A trapdoor works both ways: the one that you tumbled out of puts you back on the one that you
+stepped onto. Such a step has `known_ride` true, and its story says "You know this ride, and find your
+place on your map." It adds no fragment, and joins none.
+
+Another square of the same stream is a different ride. So is the same square, if you come to it in a
+fragment that doesn't have that ride yet, since nothing that you've felt says that it's the same.
+
+Races that began before rides were remembered carry on. Their notebooks and journals are redrawn as if
+rides always had been, so their fragments may have new numbers.
 
 ## Watching and the reveal
 
@@ -114,7 +126,7 @@ have given up. This explorer has taken one step, south:
     "origin": {"column": 2, "row": 2}}],
   "journal": [{
     "step": "south", "felt": "walked", "onto": "floor", "joined_fragments": false,
-    "story": "You walk south.",
+    "known_ride": false, "story": "You walk south.",
     "position": {"column": 2, "row": 3}}]
 }
 ```
@@ -171,6 +183,11 @@ or gift in a request reach the proved code unchanged is only tested.
 - **A notebook is true.** Every mark was felt by its explorer, is true of the maze, and is in the right
   place in its fragment. A join is right in every maze that could have felt the same. That nothing felt
   is left out, that a shared landmark always joins, and the journal, JSON and sketches, are only tested.
+- **A known ride is real.** A step is a known ride only if you've stepped onto that very square before,
+  or fallen out of it from its twin. It puts you on your true square of a fragment that you already have,
+  and adds or joins none. Known or not, a step ends where the maze says, and takes the treasure or gets you
+  out just as it would have. That a repeated ride is always recognized when your fragment has it, that it
+  picks the fragment where you landed last, and its JSON and story, are only tested.
 - **You learn only by walking.** If your steps would have felt the same in another maze, or from
   another start, the duel gives you the same standing, notebook, journal and refusals. Nor do those
   depend on where your rival is, until they're out. What you watch depends on your own maze and your
