@@ -169,61 +169,62 @@ for 30 days, which is as long as a login lasts. NOTES.md has the finer rules.
 
 ## What's proved, and what isn't
 
-Each item says what's proved, and then where that proof stops. A proof covers the calls that return,
-so it doesn't rule out a panic, and it takes the server's libraries on trust. That the drawing, steps
-or gift in a request reach the proved code unchanged is only tested.
+Each item says what's proved, and then where that proof stops. These limits are shared:
+
+- All but the last two items are proved of the game's code, and not of the routes that call it. It's only
+  tested that a route passes on the caller's own side, what they sent and the server's time, and that it
+  sends back just the game's answer. So all JSON, stories, sketches and drawings in replies are only tested.
+- It's only tested that days are counted from when the second maze came in.
+- No proof rules out a panic, and all take the server's libraries on trust.
+
+The rules:
 
 - **A step goes as drawn.** A maze has the symbols and walls of its drawing, and a step ends just where
   those walls, arrows and trapdoors say. That a stray character is refused is only tested.
-- **Nobody gets stuck.** In an accepted maze, such steps lead to the treasure and the exit from every
-  dry square, and an explorer is always on a dry square. The quota of 5,000 steps can still end a walk.
-  That no fair maze is refused is only tested.
-- **The start is random.** One draw picks it from all the dry squares but the treasure's, each listed
-  once. That the race then begins there, with a separate draw for each player, is only tested.
-- **A notebook is true.** Every mark was felt by its explorer, is true of the maze, and is in the right
-  place in its fragment. A join is right in every maze that could have felt the same. That nothing felt
-  is left out, that a shared landmark always joins, and the journal, JSON and sketches, are only tested.
+- **Nobody gets stuck.** In an accepted maze, the treasure and the exit can be reached from every square
+  that isn't a stream, and an explorer never stops on a stream. The quota of 5,000 steps can still end a
+  walk. That no fair maze is refused is only tested.
+- **The start is random.** One draw picks it, with equal chances, from the squares that aren't a stream
+  or the treasure. That the race then begins there, with a separate draw for each player, is only tested.
+- **A notebook's map is true.** Every mark was felt by its explorer, is true of the maze, and is in the
+  right place in its fragment. A join is right in every maze that could have felt the same. That nothing
+  felt is left out, that a shared landmark always joins, and that the journal tells each step rightly, are
+  only tested.
 - **A known ride is real.** A step is a known ride only if you've stepped onto that very square before,
   or fallen out of it from its twin. It puts you on your true square of a fragment that you already have,
-  and adds or joins none. Known or not, a step ends where the maze says, and takes the treasure or gets you
-  out just as it would have. That a repeated ride is always recognized when your fragment has it, that it
-  picks the fragment where you landed last, and its JSON and story, are only tested.
-- **You learn only by walking.** If your steps would have felt the same in another maze, or from
-  another start, the duel gives you the same standing, notebook, journal and refusals. Nor do those
-  depend on where your rival is, until they're out. What you watch depends on your own maze and your
-  rival's walk, and not on their maze or where you are in it. The reveal is refused just until you're out
-  or have given up, and its refusal gives nothing away. The proofs are in src/secrecy/, and say nothing of
-  how long a reply takes. That each route asks for the caller's own side, and sends only that answer,
-  is only tested, by comparing whole replies for mazes that feel alike.
-- **Nobody walks in a maze that they've seen.** Once a race can be revealed to you, no change to it adds
-  a step of yours. That the reveal waits until the end of your walk is on the disk, so that a crash can't
-  undo it, is only tested.
+  and adds or joins none. It never changes where you end up, or whether you get the treasure or get out.
+  That a repeat is recognized when your fragment has that ride, and puts you in the fragment where you
+  landed last, is only tested. From any other fragment, a repeat isn't recognized.
+- **You learn only by walking.** Until you're out or have given up, the reveal is refused. If your steps
+  would have felt the same in another maze, or from another start, you get the same standing, notebook,
+  journal and refusals. Nor do those show where your rival is, until they're out. Watching shows your own
+  maze and your rival's walk, and nothing of their maze or where you are in it. How long a reply takes
+  isn't hidden. These proofs are in src/secrecy/.
+- **The reveal comes only after your last step.** Once you can see your rival's maze, you never take
+  another step in that duel. You could still meet the same maze in another duel. That a crash can't undo
+  the end of your walk after a reveal is only tested.
 - **A report is true.** It has the explorer's own notebook and journal, and their real maze, start and
   position. Each step ends where the maze says. Each fragment's origin is where it began, and its marks
-  are true of the maze from there. `shortest` and `steps_to_go` are enough steps to get out with the
-  treasure, and one fewer isn't. Its JSON, and the marks in its drawing, are only tested.
+  are true of the maze from there. `shortest` and `steps_to_go` are the fewest steps that get out with
+  the treasure.
 - **Steps are rationed.** Each player explores the other's maze, with the daily allowance that the
-  terms give them. Nobody has taken more steps than that and their gifts add up to, and neither walking
-  nor giving adds to your own gifts. A race refuses a walk only if it's over that allowance or the
-  quota, or the walker is out or has given up.
-- **You can take the steps that you're told of.** A race accepts a list of steps just if it's no longer
-  than your `steps_left` at that moment. The number then falls by as many, or to 0 if you get out. It's
-  never negative, and neither your rival nor a clock that goes forward can lower it. That replies and
-  refusals carry this same number is only tested.
-- **The earlier escape wins.** An explorer has a day of escape just if their steps have brought the
-  treasure to the exit. It's the day of that last step, and it never changes. The earlier day wins, the
-  other player is told that they lost, and the same day is a draw. If your rival has given up, you've won
-  just if you're out. A win, a draw or a loss that has been told never changes, whatever the clock does.
-  That days are counted from the second maze, by the server's clock, and that the server declares a win
-  when its day ends, are only tested.
+  terms give them. Nobody has taken more steps than their days and gifts add up to, and nobody can give
+  steps to themselves.
+- **You can take the steps that you're told of.** A list of steps is accepted if it's no longer than your
+  `steps_left` at that moment, and is otherwise refused. The number then falls by as many, or to 0 if you
+  get out. It's never negative, and neither your rival nor a clock that goes forward can lower it.
+- **The earlier escape wins.** You're out on the day that a step of yours brings the treasure to the
+  exit. The earlier day wins, the other player is told that they lost, and the same day is a draw. If your
+  rival has given up, you win by getting out. A win, a draw or a loss that has been told never changes,
+  whatever the clock does. But a clock that once ran ahead can make several real days count as one, as
+  NOTES.md explains. That the server declares a win when its day ends is only tested.
 - **A duel only goes forward.** On every route, only its players change a duel, and once its race has
   begun, its mazes stay as they are and no step is taken back. Nobody can give up for their rival, or undo
-  giving up. Those are checked on every write too, including the server's own, which declares a win in a
-  player's name. That a guest needs the right invitation is only tested.
+  giving up. Those are checked on every write too. That a guest needs the right invitation is only tested.
 - **Nobody joins without the code.** If `JOIN_CODE` has a value, `POST /join` makes an account only for
-  a request whose `code` is exactly that, and nothing else calls server/members to add one.
-  That the right code is accepted, that a refusal hides which names are taken, and that a short or empty
-  code stops the server, are only tested.
+  a request whose `code` is exactly that, and no other route makes one. That the right code is accepted,
+  that a refusal hides which names are taken, and that a short or empty code stops the server, are only
+  tested.
 
 Checked at run time, and not proved: that a member has at most 200 duels.
 
