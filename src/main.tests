@@ -6,7 +6,7 @@ import server/request_search
 import server/scenarios { Reply, TestClient, anonymous, as_user, day, kill, start, wait }
 import server/two_worlds
 import ./lookalikes
-import ./samples { bell_hall, open_hall, open_room, river_cave, steps_of }
+import ./samples { backwater, bell_hall, open_hall, open_room, river_cave, steps_of }
 import ./sketch { FragmentReply }
 
 fn with_server(scenario: fn()) { scenarios.run(main, scenario) }
@@ -1112,6 +1112,72 @@ test "a known ride can end at the exit, and let the explorer out" with scenarios
 
     revealed = guest.get("{duel}/reveal")
     expect origins(revealed) == [(1, (2, 1))] and known_rides(revealed, "journal") == [14]
+  })
+}
+
+// More starts for `with_starts_on`: one in the bell hall, and two in the backwater.
+const where_the_stream_ends = 4
+const on_the_backwater_trapdoor = 0
+const on_the_backwater_bell = 3
+
+fn has_join(told: Reply) -> Bool { told.body.contains(`"joined_fragments":true`) }
+
+test "wading against a stream leaves one fragment, even across a restart" with scenarios {
+  with_starts_on(where_the_stream_ends, () => {
+    (host, guest, duel) = start_cave_race(bell_hall)
+    var told = walk(guest, duel, "wwwww")
+    expect whereabouts(guest.get("{duel}/notebook")) == ["1 at 0, 0"]
+    expect known_rides(told, "steps") == [1, 2, 3, 4] and not has_join(told)
+    story = "Splash! A stream to the west pulls you east, and you wash up where you stood."
+    expect told.json_at("steps.0")
+      == `{"step":"west","felt":"swept","current":"east","onto":"floor",`
+        + `"joined_fragments":false,"known_ride":false,"story":"`
+        + story
+        + `"}`
+    for i in 1..5 {
+      expect told.text_at("steps.{i}.story")
+        == "{story} You know this ride, and find your place on your map."
+    }
+
+    // Only the steps are saved, so this is also how a race from an earlier release is opened.
+    if each(true, false) {
+      kill()
+      start([])
+    }
+
+    expect guest.get(duel).int_at("race.steps_taken") == 5
+    expect_steps_left(guest, duel, 15)
+
+    told = walk(guest, duel, "nws")
+    expect known_rides(told, "steps") == [2]
+    expect told.text_at("steps.2.story")
+      == "Splash! A stream to the south pulls you east, and you wash up somewhere. You know this ride, and find your place on your map."
+    notebook = guest.get("{duel}/notebook")
+    expect whereabouts(notebook) == ["1 at 0, 0"]
+    expect_sketch(notebook, 0, ["+...+...+", ":       :", "+   +   +", ": >  @  :", "+...+...+"])
+    expect origins(host.get("{duel}/watch")) == [(1, (4, 2))]
+  })
+}
+
+test "being pushed back onto a landmark joins nothing, and uses up no number" with scenarios {
+  with_starts_on(on_the_backwater_bell, () => {
+    (_, guest, duel) = start_cave_race(backwater)
+    told = walk(guest, duel, "e")
+    expect known_rides(told, "steps") == [] and not has_join(told)
+    expect told.text_at("steps.0.story")
+      == "Splash! A stream to the east pulls you west, and you wash up where you stood. Your head rings a bell."
+    _ = walk(guest, duel, "n")
+    expect whereabouts(guest.get("{duel}/notebook")) == ["1", "2 at 0, 0"]
+  })
+}
+
+test "a stream that flows back onto a trapdoor drops the explorer through it" with scenarios {
+  with_starts_on(on_the_backwater_trapdoor, () => {
+    (host, guest, duel) = start_cave_race(backwater)
+    expect walk(guest, duel, "e").text_at("steps.0.story")
+      == "Splash! A stream to the east pulls you west, and drops you through a trapdoor."
+    expect whereabouts(guest.get("{duel}/notebook")) == ["1", "2 at 0, 0"]
+    expect origins(host.get("{duel}/watch")) == [(1, (2, 1)), (2, (4, 3))]
   })
 }
 

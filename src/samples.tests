@@ -39,6 +39,17 @@ pub const bell_hall: List<Text> = [
   "+---+---+---+---+",
 ]
 
+// It's the size of the river cave. One stream flows onto a trapdoor, and the other onto the bell.
+pub const backwater: List<Text> = [
+  "+---+---+---+---+",
+  "| T   1   <     |",
+  "+   +   +   +   +",
+  "|     B   <     |",
+  "+   +   +   +   +",
+  "| X           1 |",
+  "+---+---+---+---+",
+]
+
 pub fn plan_of(lines: [Text]) -> Plan {
   drawing.read_plan(lines, lines[0].size / 4, lines.size / 2)
 }
