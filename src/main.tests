@@ -1181,6 +1181,36 @@ test "a stream that flows back onto a trapdoor drops the explorer through it" wi
   })
 }
 
+test "being pushed back never moves the explorer to an old scrap" with scenarios {
+  with_starts_on(on_the_bell, () => {
+    (_, guest, duel) = start_cave_race(bell_hall)
+    told = walk(guest, duel, "eeswwnwweesw")
+    expect whereabouts(guest.get("{duel}/notebook")) == ["1 at 2, 1"]
+    expect known_rides(told, "steps") == [4, 11] and not has_join(told)
+  })
+}
+
+test "a known ride lands on an old scrap, until the explorer has been pushed back by it"
+    with scenarios {
+  with_starts_on(on_the_bell, () => {
+    (_, guest, duel) = start_cave_race(bell_hall)
+    _ = walk(guest, duel, "esnws")
+    expect whereabouts(guest.get("{duel}/notebook")) == ["1", "2", "3 at 0, 0"]
+    _ = walk(guest, duel, "nww")
+    expect whereabouts(guest.get("{duel}/notebook")) == ["1 at 0, 0", "2"]
+
+    if each(true, false) {
+      expect known_rides(walk(guest, duel, "es"), "steps") == [1]
+      expect whereabouts(guest.get("{duel}/notebook")) == ["1", "2 at 0, 0"]
+    } else {
+      for letters in ["eesw", "nws"] {
+        expect known_rides(walk(guest, duel, letters), "steps") == [letters.size - 1]
+        expect whereabouts(guest.get("{duel}/notebook")) == ["1 at 2, 1", "2"]
+      }
+    }
+  })
+}
+
 test "an old session needs the password to delete the account" with scenarios {
   with_server(() => {
     ann = sign_up("ann")
