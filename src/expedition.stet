@@ -6,7 +6,7 @@ import ./grid { Direction, Spot }
 import ./layout { Layout, trapdoors_work_both_ways }
 import ./notebook { Fact, Feeling, Ground, Notebook, Truth }
 import ./plan { Plan, Tile }
-import ./progress { origins_after, positions_after, Progress, progress_after }
+import ./progress { is_pushed_back, origins_after, positions_after, Progress, progress_after }
 
 pub type Milestone = took_treasure | escaped
 
@@ -143,6 +143,14 @@ pub fn Expedition.step(edit self, direction: Direction) {
     not told.joined_fragments
       and @notebook.has_fragments_of(old @notebook)
       and any ride in (old @truth).rides { ride.0 == @layout.plan.beyond(old @at, direction) }
+  }
+
+  // One who is pushed straight back keeps their place on the map, and gains or loses no fragment.
+  claim if is_pushed_back(@layout, old @at, direction) {
+    @notebook.here == (old @notebook).here
+      and @notebook.has_fragments_of(old @notebook)
+      and @journal.last() is some(told)
+      and not told.joined_fragments
   }
 
   (feeling, end) = (feel(@layout, @at, direction), @layout.after_step(@at, direction))

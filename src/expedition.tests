@@ -33,6 +33,7 @@ type Model {
   rides: List<ModelRide> = [],
   fragment: Int = 0,
   begun: Int = 1,
+  pushed_back: Int = 0,
 }
 
 // The square that was stepped onto, its twin if it's a trapdoor, and the fragments that the ride
@@ -81,8 +82,14 @@ fn Model.step(edit self, plan: Plan, from: Spot, direction: Direction) -> Bool {
   if passed.size <= 1 { return false }
 
   recalled = @recall(passed[0])
-  landed_in = recalled else @begun
   twin = if plan.squares[passed[0]].tile is :trapdoor(_) { some(passed[1]) } else { none }
+  if twin is none and passed == [passed[0], from] {
+    @rides.push(ModelRide { onto: passed[0], twin, left: @fragment, landed_in: @fragment })
+    @pushed_back += 1
+    return recalled is not none
+  }
+
+  landed_in = recalled else @begun
   @rides.push(ModelRide { onto: passed[0], twin, left: @fragment, landed_in })
   @fragment = landed_in
   if recalled is not none { return true }
@@ -92,7 +99,7 @@ fn Model.step(edit self, plan: Plan, from: Spot, direction: Direction) -> Bool {
 }
 
 test "the notebook has all that was felt and no more, and joins whenever a landmark allows" {
-  var rng = random.new(2), joins = 0, known_rides = 0
+  var rng = random.new(2), joins = 0, known_rides = 0, pushed_back = 0
   for _ in 0..200 {
     layout = random_maze(edit rng).layout
     start = rng.choice(layout.plan.squares.keys().filter(spot => layout.plan.is_dry(spot)))
@@ -122,7 +129,8 @@ test "the notebook has all that was felt and no more, and joins whenever a landm
     expect origins[here.fragment].moved(here.at.east, here.at.south) == expedition.at
     joins += expedition.journal.count(entry => entry.joined_fragments)
     known_rides += expedition.journal.count(entry => entry.known_ride)
+    pushed_back += model.pushed_back
   }
 
-  expect joins > 200 and known_rides > 200
+  expect joins > 200 and known_rides > 200 and pushed_back > 100
 }

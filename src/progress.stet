@@ -29,6 +29,14 @@ pub spec fn positions_after(layout: Layout, start: Spot, steps: [Direction]) -> 
   positions_after(layout, start, earlier) + [progress_after(layout, start, steps).at]
 }
 
+// Whether this step is into a stream whose arrow points back at `from`, and ends there.
+pub spec fn is_pushed_back(layout: Layout, from: Spot, direction: Direction) -> Bool {
+  layout.plan.beyond(from, direction) is some(next)
+    and layout.plan.tile(next) is some(:stream(flow))
+    and layout.plan.beyond(next, flow) == from
+    and layout.after_step(from, direction) == from
+}
+
 // Where each fragment begins: at the start, and wherever a stream or a trapdoor leaves the
 // explorer, unless that step was a known ride.
 pub spec fn origins_after(
