@@ -2,12 +2,7 @@
 
 ## Open questions
 
-- Should a ride be recognized when the explorer's map can't show that it's the same one? The ticket says
-  that any step onto the same stream square or trapdoor repeats a ride. From a fragment that hasn't been
-  joined to the one where the ride was taken, that square feels like any other of its kind, so saying
-  "You know this ride" would tell the explorer where they are, against rules 2 and 4. Those rules are
-  kept, and such a ride begins a new fragment. So a stream that washes a child up beside itself still
-  begins a fragment each time, until they reach a landmark.
+None.
 
 ## Rules that must always hold
 
@@ -27,6 +22,7 @@
 12. A report shows where the explorer really went.
 13. A recognized ride never adds a fragment to my map.
 14. Remembering rides never changes where a step takes me, or who wins.
+15. A stream that pushes me straight back to where I stood never adds a fragment, or moves me to another.
 
 ## Other rules
 
@@ -40,13 +36,17 @@
 - A ride is recognized when the explorer steps, from any side, onto a square of their current fragment
   from which they've ridden before, or onto a trapdoor of it that they fell out of after stepping onto its
   twin. That includes the rides of any fragment that has been joined to it. Any other ride begins a new
-  fragment, even one from another square of the same stream.
+  fragment, even one from another square of the same stream, unless it pushes the explorer straight back.
+- An explorer is pushed straight back only if the square that they step into flows at them. A stream that
+  winds round to where they stood is like any other, since to say so would break rule 4.
+- Being pushed back is remembered as the latest ride from that square, so a ride into it from another
+  side then lands in the same fragment.
 - A stream that ends on a trapdoor is remembered one way only. The first step onto the trapdoor that it
   dropped the explorer out of is a new ride, since its twin was never stepped onto.
 - If a join shows that two remembered rides are the same, the one that was taken last, in either
   direction, says which fragment the next one lands in.
-- Races that began before rides were remembered are redrawn as if they always had been, so their
-  fragments may have new numbers.
+- Races that began under earlier rules for rides are redrawn by today's, so their fragments may have new
+  numbers.
 - A day is 24 hours, counted from when the second maze came in. If the clock is set back, the day
   never goes back past that of the last step, or to one that a win has closed. It can go back
   before a day that has only been shown, whose steps then have to wait until that day comes again.
@@ -86,7 +86,7 @@
 - Deleting an account leaves all its duels at once. If the server's memory is full, a member who has
   dozens of them may get 507, and has to leave some first.
 - A retry gets its first reply as it was then, even if that has an old `steps_left`, names a rival who
-  has since left, or is from before steps had `known_ride`. Each new request needs a new key, and a member
+  has since left, or tells of a ride by earlier rules. Each new request needs a new key, and a member
   may use 100,000 keys in 30 days.
 - While `JOIN_CODE` is set, a join whose `code` is missing or differs at all gets 403 `wrong_code`,
   whatever its name and password. The code can be used any number of times. With none set, any `code` is

@@ -73,9 +73,10 @@ North is up. A wall is `---` or `|`, and the outer wall has no gaps.
 A maze is refused, with the square at fault, unless the treasure and the exit can be reached from
 every square that isn't a stream.
 
-A ride on a stream or a trapdoor begins a new fragment of your map, unless your notebook recognizes it.
-In a fragment's sketch, `@` is you, `O` is a trapdoor, `?` is a square that you haven't felt, and dots
-are a side that you haven't tried. These are two fragments, before a landmark has joined them:
+A ride on a stream or a trapdoor begins a new fragment of your map, unless it pushes you straight back
+or your notebook recognizes it. In a fragment's sketch, `@` is you, `O` is a trapdoor, `?` is a square that
+you haven't felt, and dots are a side that you haven't tried. These are two fragments, before a landmark
+has joined them:
 
     +...+...+      +...+
     : T   > :      : W :
@@ -83,17 +84,28 @@ are a side that you haven't tried. These are two fragments, before a landmark ha
     |   : ? :      :@  :
     +...+...+      +...+
 
+A stream that flows straight back at you leaves you on the square that you stepped from, in the same
+fragment, even the first time. Its story says that you wash up "where you stood". It begins no fragment,
+and joins none. But if you stepped from a trapdoor, the stream drops you through that, like any other ride.
+
 Your notebook remembers each ride, even after a join. Step onto the same stream square or trapdoor of
-your fragment again, from any side, and you're put back on the fragment and the square where you landed
-last time. A trapdoor works both ways: the one that you tumbled out of puts you back on the one that you
-stepped onto. Such a step has `known_ride` true, and its story says "You know this ride, and find your
-place on your map." It adds no fragment, and joins none.
+your fragment again, from any side, and you're put back on the fragment and the square where it remembers
+that you landed, unless you're pushed straight back. A trapdoor works both ways: the one that you tumbled
+out of puts you back on the one that you stepped onto. Such a step has `known_ride` true, and its story
+says "You know this ride, and find your place on your map." It adds no fragment, and joins none. Being
+pushed back is remembered too, and is a known ride just when your fragment already had that ride. Another
+square of the same stream is a different ride.
 
-Another square of the same stream is a different ride. So is the same square, if you come to it in a
-fragment that doesn't have that ride yet, since nothing that you've felt says that it's the same.
+Only what your current fragment remembers counts, since anything more could tell you where you are. That
+has two limits:
 
-Races that began before rides were remembered carry on. Their notebooks and journals are redrawn as if
-rides always had been, so their fragments may have new numbers.
+- **A repeat may go unrecognized.** If you come to the same square in a fragment that doesn't have that
+  ride yet, it's a new ride.
+- **A known ride may land on an older scrap.** It lands where your fragment remembers, even if that square
+  is also on your main map, and another ride has left you there since.
+
+Races that began under earlier rules for rides carry on. Their notebooks and journals are redrawn by
+these rules, so their fragments may have new numbers.
 
 ## Watching and the reveal
 
@@ -193,8 +205,11 @@ The rules:
 - **A known ride is real.** A step is a known ride only if you've stepped onto that very square before,
   or fallen out of it from its twin. It puts you on your true square of a fragment that you already have,
   and adds or joins none. It never changes where you end up, or whether you get the treasure or get out.
-  That a repeat is recognized when your fragment has that ride, and puts you in the fragment where you
-  landed last, is only tested. From any other fragment, a repeat isn't recognized.
+  That a repeat is recognized when your fragment has that ride, and puts you where that fragment
+  remembers, is only tested. From any other fragment, a repeat isn't recognized.
+- **Being pushed back keeps your map whole.** If you step into a stream that flows straight back, and end
+  where you stood, you keep your fragment and your place in it. No fragment is added, joined or given a
+  number. That the ride is remembered is only tested.
 - **You learn only by walking.** Until you're out or have given up, the reveal is refused. If your steps
   would have felt the same in another maze, or from another start, you get the same standing, notebook,
   journal and refusals. Nor do those show where your rival is, until they're out. Watching shows your own

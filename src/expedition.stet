@@ -2,8 +2,8 @@
 // and their notebook only what they feel.
 part secrecy/expedition
 
-import ./grid { Direction, Spot }
-import ./layout { Layout, trapdoors_work_both_ways }
+import ./grid { Direction, opposite, Spot }
+import ./layout { Layout, streams_push_back, trapdoors_work_both_ways }
 import ./notebook { Fact, Feeling, Ground, Notebook, Truth }
 import ./plan { Plan, Tile }
 import ./progress { is_pushed_back, origins_after, positions_after, Progress, progress_after }
@@ -188,10 +188,25 @@ pub fn Expedition.step(edit self, direction: Direction) {
 }
 
 fn feel(layout: Layout, from: Spot, direction: Direction) -> Feeling {
+  claim if layout.plan.is_dry(from) {
+    (result is :pushed_back(_)) == is_pushed_back(layout, from, direction)
+  }
+
   next = layout.plan.beyond(from, direction) else return :bumped
   entered = ground_at(layout.plan, next)
   if entered is :floor | :landmark(_) { return :walked(entered) }
-  :carried(entered, landed: ground_at(layout.plan, layout.after_step(from, direction)))
+  landed = ground_at(layout.plan, layout.after_step(from, direction))
+
+  proof if layout.plan.is_dry(from) and entered == :stream(opposite(direction)) {
+    streams_push_back(layout, from, direction, next)
+  }
+
+  // A stream that flows back onto a trapdoor drops the explorer through it.
+  if entered == :stream(opposite(direction)) and landed is not :trapdoor {
+    return :pushed_back(landed)
+  }
+
+  :carried(entered, landed)
 }
 
 fn ground_at(plan: Plan, spot: Spot) -> Ground {

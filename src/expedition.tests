@@ -100,7 +100,7 @@ fn Model.step(edit self, plan: Plan, from: Spot, direction: Direction) -> Bool {
 
 test "the notebook has all that was felt and no more, and joins whenever a landmark allows" {
   var rng = random.new(2), joins = 0, known_rides = 0, pushed_back = 0
-  for _ in 0..200 {
+  for _ in 0..250 {
     layout = random_maze(edit rng).layout
     start = rng.choice(layout.plan.squares.keys().filter(spot => layout.plan.is_dry(spot)))
       else panic("no dry land")

@@ -20,6 +20,13 @@ pub table Direction | column_change: Shift | row_change: Shift | arrow: Char {
   west              | -1                   | 0                 | '<'
 }
 
+pub table opposite(direction: Direction) -> Direction {
+  :north => :south
+  :east  => :west
+  :south => :north
+  :west  => :east
+}
+
 // Returns none if that's outside the largest maze.
 pub fn Spot.moved(self, columns: Shift, rows: Shift) -> Spot? {
   Spot { column: try Coordinate.of(@column + columns), row: try Coordinate.of(@row + rows) }

@@ -1,7 +1,7 @@
 // A plan whose streams, trapdoors and landmarks make sense, and where a step in it leads.
 import error
 import server/store
-import ./grid { Direction, max_length, Spot }
+import ./grid { Direction, max_length, opposite, Spot }
 import ./plan { Plan }
 
 // `landings` has the square where each stream and trapdoor leaves an explorer.
@@ -145,6 +145,19 @@ pub proof fn trapdoors_work_both_ways(layout: Layout, a: Spot, b: Spot) {
 
   ride_ends_on_shore(layout.plan, a, 0, longest_ride)
   ride_ends_on_shore(layout.plan, b, 0, longest_ride)
+}
+
+// A stream that flows straight back leaves an explorer where they stood, unless that's a trapdoor.
+pub proof fn streams_push_back(layout: Layout, from: Spot, direction: Direction, next: Spot) {
+  require layout.plan.is_dry(from) and layout.plan.beyond(from, direction) == next
+  require layout.plan.tile(next) == :stream(opposite(direction))
+
+  spec end = layout.after_step(from, direction)
+  claim layout.plan.beyond(next, opposite(direction)) == from
+  claim (end == from) == (layout.plan.tile(end) is not some(:trapdoor(_)))
+
+  prove downstream(layout.plan, next, 1) == from
+  ride_ends_on_shore(layout.plan, next, 1, longest_ride)
 }
 
 // The rule allows only one end to a step, and that's the one that the referee gives.

@@ -1,25 +1,25 @@
 // Mazes that all feel the same to an explorer who starts on the first floor square and takes one
 // walk. Each hides something different from the original.
 
-pub const terms = `{"width":5,"height":4,"steps_per_day":9}`
+pub const terms = `{"width":5,"height":4,"steps_per_day":10}`
 
-// It bumps, rides a stream to the well, and rides from there to the well again, which joins two
-// fragments. Those two rides begin on the same square in some mazes, and not in others. Then it
-// falls through a trapdoor, finds the bell, falls back by a known ride, returns to the well, and
-// rides another stream into a trapdoor.
-pub const steps = "neweewws"
+// It bumps, rides a stream to the well, and is pushed back onto the well. Those two rides begin on
+// the same square in some mazes, and not in others. Then it falls through a trapdoor, finds the
+// bell, falls back by a known ride, returns to the well, rides another stream into a trapdoor, and
+// finds the bell again, which joins two fragments.
+pub const steps = "neweewwsn"
 
-pub fn original() -> List<Text> { hall([".>W1.", "..v..", "1B2.T", "...2X"]) }
+pub fn original() -> List<Text> { hall([".>W1.", "..v..", "1B2.T", ".2..X"]) }
 
 pub type Secret = trapdoor_numbers | trapdoor_links | ride_length | ride_bends | goals | position
 
 pub fn with_other(secret: Secret) -> List<Text> {
   match secret {
-    :trapdoor_numbers => hall([".>W7.", "..v..", "7B1.T", "...1X"])
-    :trapdoor_links => hall([".>W1.", "2.v..", "..2.T", ".1B.X"])
+    :trapdoor_numbers => hall([".>W7.", "..v..", "7B1.T", ".1..X"])
+    :trapdoor_links => hall([".>W1.", "1Bv..", ".22.T", "....X"])
     :ride_length => hall([".>>W1", "...v.", "1B.vT", ".2.2X"])
-    :ride_bends => hall([".>v..", ".>W1.", "1Bv.T", ".2<2X"])
-    :goals => hall([".>W1X", ".Tv..", "1B2.3", "M3.2."])
+    :ride_bends => hall([".>v..", ".>W1.", "1Bv.T", ".2>2X"])
+    :goals => hall([".>W1X", ".Tv..", "1B2.3", "M2.3."])
     :position => [
       "+---+---+---+---+---+",
       "| v   <   <   <   < |",
@@ -28,7 +28,7 @@ pub fn with_other(secret: Secret) -> List<Text> {
       "+   +   +   +   +   +",
       "| 1   B |     v     |",
       "+   +   +   +   +   +",
-      "| 2           2   X |",
+      "|     2       2   X |",
       "+---+---+---+---+---+",
     ]
   }

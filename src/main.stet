@@ -6,6 +6,8 @@
 // - A notebook shows what wasn't felt, or guesses at a join. An Expedition's claims rule that out.
 // - A known ride is a guess, adds a fragment or changes where a step ends. The claims of
 //   `Expedition.step` rule that out.
+// - A stream that pushes an explorer straight back adds a fragment, or moves them to another. The
+//   claims of `Expedition.step` rule that out too.
 // - Someone takes steps that they weren't given. A Race's claim rules that out.
 // - Someone is shown steps that they can't take. The claims of `Race.walk` rule that out.
 // - A retry takes a step twice. Its idempotency key outlasts the login that it was sent with.

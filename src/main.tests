@@ -519,9 +519,10 @@ test "Bo can't tell where he is, or anything else that he hasn't felt" with scen
 
       _ = submit(bo, duel, lookalikes.original())
       told = walk(bo, duel, lookalikes.steps)
-      expect List.filled_by(8, i => told.text_at("steps.{i}.felt")).join(" ")
-        == "bumped swept swept fell walked fell walked swept"
-      expect told.json_at("steps.2.joined_fragments") == "true"
+      expect List.filled_by(9, i => told.text_at("steps.{i}.felt")).join(" ")
+        == "bumped swept swept fell walked fell walked swept walked"
+      expect told.text_at("steps.2.story").contains("where you stood")
+      expect told.json_at("steps.8.joined_fragments") == "true"
       expect known_rides(told, "steps") == [5]
       expect walk(bo, duel, "nn").text_at("error") == "too_many_steps"
       expect submit(bo, duel, lookalikes.original()).text_at("error") == "already_begun"
@@ -855,9 +856,8 @@ test "a stream can bring an explorer back to where they stood" with scenarios {
     expect positions(seen) == [(3, 2), (3, 2), (3, 3)] and origins(seen) == [(1, (3, 3))]
     expect seen.int_at("shortest") == 7 and seen.int_at("steps_to_go") == 7
 
-    // The second fragment has been joined to the first, and the third keeps its own origin.
     _ = walk(guest, duel, "ww")
-    expect origins(host.get("{duel}/watch")) == [(1, (3, 3)), (3, (4, 1))]
+    expect origins(host.get("{duel}/watch")) == [(1, (3, 3)), (2, (4, 1))]
   })
 }
 
@@ -1067,7 +1067,7 @@ test "a pair of trapdoors leaves two fragments, however often it's used, even ac
 
 test "a stream's square is known from another side, but its other square isn't" with scenarios {
   with_starts_on(on_the_bell, () => {
-    (_, guest, duel) = start_cave_race(bell_hall)
+    (host, guest, duel) = start_cave_race(bell_hall)
     told = walk(guest, duel, "snww")
     expect known_rides(told, "steps") == [] and told.json_at("steps.3.joined_fragments") == "true"
     expect known_rides(walk(guest, duel, "wse"), "steps") == [2]
@@ -1083,6 +1083,9 @@ test "a stream's square is known from another side, but its other square isn't" 
 
     expect known_rides(walk(guest, duel, "nws"), "steps") == []
     expect whereabouts(guest.get("{duel}/notebook")) == ["1", "3 at 0, 0"]
+
+    // The second fragment has been joined to the first, and the third keeps its own origin.
+    expect origins(host.get("{duel}/watch")) == [(1, (2, 1)), (3, (4, 2))]
   })
 }
 
@@ -1090,7 +1093,7 @@ test "a stream's square is known from another side, but its other square isn't" 
 test "the same stream square isn't known from a fragment that hasn't been joined" with scenarios {
   with_starts_on(on_the_bell, () => {
     (host, guest, duel) = start_cave_race(bell_hall)
-    expect known_rides(walk(guest, duel, "esw"), "steps") == []
+    expect known_rides(walk(guest, duel, "esnws"), "steps") == []
     expect whereabouts(guest.get("{duel}/notebook")) == ["1", "2", "3 at 0, 0"]
     expect origins(host.get("{duel}/watch")) == [(1, (2, 1)), (2, (4, 2)), (3, (4, 2))]
 

@@ -1,12 +1,17 @@
 // An explorer's map, in fragments. Only the claims here speak of true positions. The code is told
 // just what the explorer is told, so it has nothing else that it could show.
-import ./grid { Direction, Landmark, Shift, Spot }
+import ./grid { Direction, Landmark, opposite, Shift, Spot }
 
 // What a square feels like. All trapdoors feel the same.
 pub type Ground = floor | landmark(Landmark) | stream(Direction) | trapdoor
 
 // What came of one step. A stream or a trapdoor is `entered`, and leaves the explorer on `landed`.
-pub type Feeling = bumped | walked(Ground) | carried(entered: Ground, landed: Ground)
+// One who is `pushed_back` met a stream that flowed straight at them, and is where they stood.
+pub type Feeling =
+  | bumped
+  | walked(Ground)
+  | carried(entered: Ground, landed: Ground)
+  | pushed_back(landed: Ground)
 
 pub type Fact = ground(Ground) | wall(Direction) | opening(Direction)
 
@@ -83,6 +88,10 @@ pub spec fn Truth.explains(
     :carried(entered, landed) => @has_felt(from, :opening(direction))
       and next is some(entrance)
       and @explains_ride(entrance, entered, end, landed)
+    :pushed_back(landed) => @has_felt(from, :opening(direction))
+      and next is some(entrance)
+      and @explains_ride(entrance, :stream(opposite(direction)), end, landed)
+      and end == from
   }
 }
 
@@ -146,7 +155,13 @@ pub fn Notebook.record(edit self, direction: Direction, feeling: Feeling) -> Ins
   }
 
   claim @fragments.size == old @fragments.size + if is_new_ride { 1 } else { 0 }
-  claim if result == :known_ride { feeling is :carried(_, _) and @has_fragments_of(old self) }
+  claim if result == :known_ride {
+    feeling is :carried(_, _) | :pushed_back(_) and @has_fragments_of(old self)
+  }
+
+  claim if feeling is :pushed_back(_) {
+    @here == old @here and @has_fragments_of(old self) and result != :joined_fragments
+  }
 
   // A ride is known only if it had really been taken before this step.
   claim every truth: Truth, from: Spot {
@@ -170,7 +185,21 @@ pub fn Notebook.record(edit self, direction: Direction, feeling: Feeling) -> Ins
       @advance(direction)
       @ride(entered, landed)
     }
+    :pushed_back(_) => @wade(direction)
   }
+}
+
+// Steps into a stream that flows straight back. The explorer knows where that leaves them, even if
+// their last ride from that square landed in another fragment.
+fn Notebook.wade(edit self, direction: Direction) -> Insight? {
+  stood = @here
+  @advance(direction)
+  stream = Ground.stream(opposite(direction))
+  is_known = @recall_landing(stream) is not none
+  @note(:ground(stream))
+  @rides.push(Ride { entrance: @here, landing: stood })
+  @here = stood
+  if is_known { :known_ride } else { none }
 }
 
 // Follows the ride that begins on this square.

@@ -82,7 +82,7 @@ test "a ride is known from any side, and after a join has moved both of its ends
 
 test "a ride from another fragment isn't known, however alike it feels" {
   var notebook = Notebook(:floor)
-  for _ in 0..3 { expect notebook.record(:west, sweep(:floor)) is none }
+  for _ in 0..3 { expect notebook.record(:north, sweep(:floor)) is none }
   expect notebook.here == place(3, 0, 0)
 }
 

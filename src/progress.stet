@@ -38,7 +38,7 @@ pub spec fn is_pushed_back(layout: Layout, from: Spot, direction: Direction) -> 
 }
 
 // Where each fragment begins: at the start, and wherever a stream or a trapdoor leaves the
-// explorer, unless that step was a known ride.
+// explorer, unless that step was a known ride or pushed them straight back.
 pub spec fn origins_after(
   layout: Layout,
   start: Spot,
@@ -51,6 +51,7 @@ pub spec fn origins_after(
   from = progress_after(layout, start, earlier).at
   is_carried = layout.plan.beyond(from, last) is some(next)
     and layout.plan.tile(next) is some(:stream(_) | :trapdoor(_))
+    and not is_pushed_back(layout, from, last)
   origins_after(layout, start, earlier, known_rides[..known_rides.size - 1])
     + if is_carried and not is_known { [layout.after_step(from, last)] } else { [] }
 }

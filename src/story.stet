@@ -1,7 +1,7 @@
 // A step as the explorer is told of it: in fields for a program, and in words for a child.
 import json { Json }
 import ./expedition { Entry }
-import ./grid { Direction }
+import ./grid { Direction, opposite }
 import ./notebook { Ground }
 
 pub type Happening = bumped | walked | swept | fell
@@ -33,6 +33,7 @@ pub fn step_reply(entry: Entry) -> StepReply {
     :walked(ground) => (:walked, none, ground_name(ground))
     :carried(:stream(flow), landed) => (:swept, flow, ground_name(landed))
     :carried(_, landed) => (:fell, none, ground_name(landed))
+    :pushed_back(landed) => (:swept, opposite(entry.direction), ground_name(landed))
   }
 
   StepReply {
@@ -56,6 +57,9 @@ fn tell(entry: Entry) -> Text {
     :carried(:stream(flow), landed) =>
       "Splash! A stream to the {way} pulls you {flow}, and you wash up somewhere.{describe(landed)}"
     :carried(_, _) => "A trapdoor to the {way} swings open! You tumble out of another one."
+    :pushed_back(landed) =>
+      "Splash! A stream to the {way} pulls you {opposite(way)}, and you wash up where you stood."
+        + describe(landed)
   }
 
   if entry.joined_fragments {

@@ -32,10 +32,10 @@ fn sign_up(name: Str) -> web.Client {
   api
 }
 
-// An open room of the largest size, with a stream that flows into its north-west corner.
+// An open room of the largest size, with a stream that curls round to the square south of the bell.
 fn largest_maze() -> List<Text> {
   rows = [
-    " <      ", "W       ", "B       ", "        ", "        ", "        ", "       T", "       X",
+    "        ", "W       ", "B       ", " v      ", "^<      ", "        ", "       T", "       X",
   ]
   outer_wall = "+" + "---+".repeat(8)
   var lines: List<Text> = [outer_wall]
@@ -47,16 +47,17 @@ fn largest_maze() -> List<Text> {
   lines
 }
 
-// The slowest journal to replay. From any start it finds the corner, rides the stream until it has
+// The slowest journal to replay. From any start it finds that square, rides the stream until it has
 // thousands of fragments, and then paces between two landmarks, each of which is looked up in all.
 fn longest_walk() -> List<Text> {
   var steps = List<Text>()
   steps.grow_by(7, "west")
   steps.grow_by(7, "north")
+  steps.grow_by(3, "south")
   steps.grow_to(max_steps / 2, "east")
-  steps.push("south")
+  steps.push("north")
   while steps.size < max_steps {
-    steps.push(if steps.size % 2 == 1 { "south" } else { "north" })
+    steps.push(if steps.size % 2 == 1 { "north" } else { "south" })
   }
 
   steps
