@@ -1370,3 +1370,49 @@ test "a code of 12 characters is enough" with scenarios {
     expect is_wrong_code(join("mum", none)) and join("mum", code).status() == 200
   })
 }
+
+// The server is behind a proxy, which tells it each caller's address.
+fn with_code_and_addresses(scenario: fn()) {
+  scenarios.run(main, settings: ["JOIN_CODE={family_code}", "STET_BEHIND_PROXY=http"], scenario)
+}
+
+fn at_address(host: Int) -> TestClient {
+  anonymous().with_header("x-forwarded-for", "203.0.113.{host}")
+}
+
+fn join_from(host: Int, name: Str, code: Str?) -> Reply {
+  at_address(host).post("/join", join_body(name, code))
+}
+
+test "after ten wrong codes an address has to wait, and nothing else does" with scenarios {
+  with_code_and_addresses(() => {
+    for _ in 0..9 { expect is_wrong_code(join_from(1, "cy", "a guess")) }
+    for name in ["mum", "kid", "gran"] { expect join_from(1, name, family_code).status() == 200 }
+    expect is_wrong_code(join_from(1, "cy", "a guess"))
+
+    refusals = ["a guess", family_code].map(code => join_from(1, "cy", code))
+    for refusal in refusals {
+      expect refusal.status() == 429 and refusal.header("retry-after") == "360"
+      expect refusal.text_at("error") == "too_many" and refusal.body == refusals[0].body
+    }
+
+    expect not can_log_in("cy")
+    players = ["mum", "kid"].map(name => {
+      at_address(1).with_login(at_address(1).post("/login", join_body(name, none)))
+    })
+
+    expect walk(players[1], start_race(players[0], players[1]), "n").status() == 200
+    expect join_from(2, "bo", family_code).status() == 200
+
+    wait(7m)
+    expect join_from(1, "cy", family_code).status() == 200
+  })
+}
+
+test "of fifty guesses that are sent at once, only ten are tried" with scenarios {
+  with_code_and_addresses(() => {
+    statuses =
+      simulate(only: [], () => tasks.map_index(50, i => join_from(1, "cy", "guess {i}").status()))
+    expect statuses.count(it => it == 403) == 10 and statuses.count(it => it == 429) == 40
+  })
+}
