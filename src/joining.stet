@@ -4,6 +4,7 @@ import settings { Secret }
 import sha256
 import server/account
 import server/http { Request }
+import server/rate
 
 pub type Policy = anyone | with_code(Secret)
 
@@ -30,6 +31,13 @@ pub fn policy_from_settings() -> Policy {
 pub fn Policy.admit(self, request: Request) {
   claim if succeeds and self is :with_code(code) {
     account.text_in(request, "code") returned code.expose()
+  }
+
+  // The code isn't even looked at until a try has been paid for, and only the right one gets it
+  // back.
+  claim before Secret.expose { rate.try_charge returned some(_) }
+  claim before rate.refund {
+    self is :with_code(code) and account.text_in(request, "code") returned code.expose()
   }
 
   :with_code(code) = self else return

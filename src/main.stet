@@ -55,6 +55,9 @@ claim never uses members.sign_up_with_identity
 claim never uses members.add_admin_from_env
 claim never uses members.add_admin_from_env_with
 
+// Only `admit`, which counts each try, can tell whether a code is right.
+claim never uses settings.Secret.expose except [joining.policy_from_settings, joining.Policy.admit]
+
 fn add_routes(edit router: http.Router<Text>) {
   accounts.add_routes(edit router)
   routes.add_routes(edit router)

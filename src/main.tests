@@ -1416,3 +1416,45 @@ test "of fifty guesses that are sent at once, only ten are tried" with scenarios
     expect statuses.count(it => it == 403) == 10 and statuses.count(it => it == 429) == 40
   })
 }
+
+type Host = Int where 1 <= it <= 2
+type Repeats = Int where 1 <= it <= 12
+type Minutes = Int where 1 <= it <= 90
+type Sent = right_code | wrong_code | no_code | unreadable_body
+type Happening = joins(Host, Sent, Repeats) | time_passes(Minutes) | date_jumps_ahead
+type Happenings = List<Happening> where it.size <= 12
+
+test "an address gets just the tries that it has earned" (happenings: Happenings) with scenarios {
+  with_code_and_addresses(() => {
+    // What each address has earned, in minutes. A try costs six, and it can save up for ten.
+    var earned = [60, 60], accounts = 0
+    for happening in happenings {
+      match happening {
+        :time_passes(minutes) => {
+          wait(1m * minutes)
+          for edit it in earned { it = min(it + minutes, 60) }
+        }
+        :date_jumps_ahead => scenarios.move_clock(day)
+        :joins(host, sent, repeats) => for _ in 0..repeats {
+          name = "member{accounts}"
+          reply = match sent {
+            :right_code => join_from(host, name, family_code)
+            :wrong_code => join_from(host, name, "a guess")
+            :no_code => join_from(host, name, none)
+            :unreadable_body => at_address(host).post("/join", `{`)
+          }
+
+          if earned[host - 1] < 6 {
+            expect reply.status() == 429
+          } else if sent is :right_code {
+            expect reply.status() == 200
+            accounts += 1
+          } else {
+            expect is_wrong_code(reply)
+            earned[host - 1] -= 6
+          }
+        }
+      }
+    }
+  })
+}
