@@ -23,6 +23,7 @@ None.
 13. A recognized ride never adds a fragment to my map.
 14. Remembering rides never changes where a step takes me, or who wins.
 15. A stream that pushes me straight back to where I stood never adds a fragment, or moves me to another.
+16. While the server runs, no address gets more tries at the joining code than it has earned.
 
 ## Other rules
 
@@ -89,8 +90,13 @@ None.
   has since left, or tells of a ride by earlier rules. Each new request needs a new key, and a member
   may use 100,000 keys in 30 days.
 - While `JOIN_CODE` is set, a join whose `code` is missing or differs at all gets 403 `wrong_code`,
-  whatever its name and password. The code can be used any number of times. With none set, any `code` is
-  ignored. Either way, one address may make up to 600 accounts an hour, each with its own quotas.
+  whatever its name and password, if its address has a try left. The code can be used any number of
+  times. With none set, any `code` is ignored. Either way, one address may make up to 600 accounts an
+  hour, each with its own quotas.
+- A join whose body can't be read uses up a try. One that gets 429 doesn't, and nor does one that has the
+  right code but a taken name or a bad password. Changing the server's date earns no tries.
+- For tries, an IPv6 /48 is one address. The server counts them for 100,000 addresses at once. Beyond
+  that, new addresses share counts, so one may be refused early, or have its ten again once there's room.
 - A `JOIN_CODE` of fewer than 12 characters, even none, stops the server from starting.
 - Setting, changing or removing the joining code affects no account, session or duel. The server never
   puts it in a reply, the log or the saved data, but doesn't stop a member from using it as their name.

@@ -19,9 +19,14 @@ strangers can fill its memory.
     JOIN_CODE='some words that only we know' tmp/main
 
 `POST /join` then needs that exact `code` beside `name` and `password`, or it gets 403 `wrong_code`.
-Choose your own, and make it hard to guess, since wrong guesses aren't slowed down. With fewer than 12
-characters, the server won't start. Only joining needs the code, so you can change it or remove it at
-any restart, and everyone who has joined stays in.
+Choose your own, and make it hard to guess. With fewer than 12 characters, the server won't start. Only
+joining needs the code, so you can change it or remove it at any restart, and everyone who has joined
+stays in.
+
+An address may send ten wrong or missing codes, and earns one more try every six minutes, up to ten. With
+no try left, each of its joins gets 429 `too_many` and a `retry-after`, even with the right code. A right
+code uses up no try, and a restart forgets the count. Behind a proxy, set `STET_BEHIND_PROXY=https` (or
+`http`), or else all callers share the proxy's address, and one stranger can use up everyone's tries.
 
 ## A first duel
 
@@ -183,7 +188,7 @@ for 30 days, which is as long as a login lasts. NOTES.md has the finer rules.
 
 Each item says what's proved, and then where that proof stops. These limits are shared:
 
-- All but the last two items are proved of the game's code, and not of the routes that call it. It's only
+- All but the last three items are proved of the game's code, and not of the routes that call it. It's only
   tested that a route passes on the caller's own side, what they sent and the server's time, and that it
   sends back just the game's answer. So all JSON, stories, sketches and drawings in replies are only tested.
 - It's only tested that days are counted from when the second maze came in.
@@ -240,6 +245,9 @@ The rules:
   a request whose `code` is exactly that, and no other route makes one. That the right code is accepted,
   that a refusal hides which names are taken, and that a short or empty code stops the server, are only
   tested.
+- **Every guess at the code costs a try.** A join's code is compared with `JOIN_CODE` only after a try has
+  been taken for it, and only the right code gets that back. That each address has its own ten tries,
+  earns one every six minutes, and can't get more by sending guesses at once, is only tested.
 
 Checked at run time, and not proved: that a member has at most 200 duels.
 

@@ -1,7 +1,9 @@
 // Who may get an account. Whoever runs the server can keep strangers out by setting JOIN_CODE.
 import error
+import semaphore { Semaphore }
 import settings { Secret }
 import sha256
+import tasks
 import server/account
 import server/http { Request }
 import server/rate
@@ -9,6 +11,12 @@ import server/rate
 pub type Policy = anyone | with_code(Secret)
 
 const min_code_chars = 12
+
+// Each address has ten tries at the code, and earns one back every six minutes.
+const tries = rate.Rate { name: "joining code", n: 1, per: 6m, burst: 10 }
+
+// Codes are tried one at a time, so that no join is refused while a right code holds the last try.
+pub locked port Turns = Semaphore
 
 pub fn policy_from_settings() -> Policy {
   claim if succeeds {
@@ -27,7 +35,7 @@ pub fn policy_from_settings() -> Policy {
   fail settings.invalid("JOIN_CODE", "the code needs at least {min_code_chars} characters")
 }
 
-// Fails with 403 unless this request may join.
+// Fails unless this request may join: with 429 if its address has no try left, or else with 403.
 pub fn Policy.admit(self, request: Request) {
   claim if succeeds and self is :with_code(code) {
     account.text_in(request, "code") returned code.expose()
@@ -35,7 +43,7 @@ pub fn Policy.admit(self, request: Request) {
 
   // The code isn't even looked at until a try has been paid for, and only the right one gets it
   // back.
-  claim before Secret.expose { rate.try_charge returned some(_) }
+  claim before Secret.expose { rate.try_charge(tries, _, 1) returned some(_) }
   claim before rate.refund {
     self is :with_code(code) and account.text_in(request, "code") returned code.expose()
   }
@@ -43,8 +51,19 @@ pub fn Policy.admit(self, request: Request) {
   :with_code(code) = self else return
 
   // A code that can't be read, such as a number, is as wrong as any other.
-  sent = account.text_in(request, "code") catch _ { fail wrong_code() }
-  if not sha256.constant_time_eq(sent, code.expose()) { fail wrong_code() }
+  sent: Text? = account.text_in(request, "code") catch _ { none }
+  address = "{request.source()}"
+  semaphore.with_permit(Turns, () => {
+    receipt = rate.try_charge(tries, address, 1) else fail rate.over_limit_error(tries, address)
+    if sent is some(guess) and sha256.constant_time_eq(guess, code.expose()) {
+      rate.refund(tries, take receipt)
+    } else {
+      rate.commit(take receipt)
+      fail wrong_code()
+    }
+  }) catch tasks.CancelReason(_) {
+    fail error.unavailable("the join didn't get its turn")
+  }
 }
 
 fn wrong_code() -> error.Error {

@@ -22,12 +22,15 @@
 // - Someone joins or races a deleted member. The change that deletes one also empties their seats.
 // - A stranger gets an account without the joining code. Only `accounts.join` can make one, by the
 //   claims below, and its own claim says that it has checked the code.
+// - A stranger guesses at the joining code without limit. Only `Policy.admit` looks at it, and its
+//   claims say that each look costs a try, which only the right code gets back.
 // - The joining code is logged or saved. It's a Secret, which only joining.stet may expose.
 // - An outsider sees a duel. Only access.stet can open one, by the first claim below.
 // - An outsider changes a duel, or a player rewrites one. `State.rules` refuses both, and it's
 //   proved that no route tries.
 
 import cores
+import semaphore { Semaphore }
 import settings
 import system
 import server/account
@@ -91,6 +94,7 @@ fn main() {
   // Check the settings first, since opening the data may upgrade it, and that can't be undone.
   http_config.validate(host)
   with settings.Given = settings.give(join_policy),
+      joining.Turns = Semaphore.new(1),
       saved_state.Store = database.open(store_options) {
     // Up to four cores serve requests. They share what's provided above, and each has its own
     // copy of anything that's created inside this call.

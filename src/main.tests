@@ -1268,6 +1268,7 @@ test "joining needs the exact code, and a stranger can't tell which names are ta
 
     again = join("mum", "Lantern-and-string")
     expect again.status() == 403 and again.body == refusal.body
+    wait(6m)  // That was this address's tenth wrong code.
     expect_conflict(join("mum", family_code), "taken")
   })
 }
@@ -1456,5 +1457,16 @@ test "an address gets just the tries that it has earned" (happenings: Happenings
         }
       }
     }
+  })
+}
+
+test "one last try is enough for several right codes at once, but for only one guess"
+    with scenarios {
+  with_code_and_addresses(() => {
+    for _ in 0..9 { expect is_wrong_code(join_from(1, "cy", "a guess")) }
+    (code, expected) = each((family_code, [200, 200, 200]), ("another guess here", [403, 429, 429]))
+    statuses =
+      simulate(only: [], () => tasks.map_index(3, i => join_from(1, "member{i}", code).status()))
+    expect statuses.sorted() == expected
   })
 }
