@@ -655,6 +655,31 @@ test "however late any write of the game is retried, it isn't done again" with s
   })
 }
 
+test "a maze that's handed in again after leaving gets its first reply" with scenarios {
+  with_server(() => {
+    (ann, bo) = (sign_up("ann"), sign_up("bo"))
+    duel = pair_up(ann, bo, small_terms)
+    keyed = ann.with_header("idempotency-key", "k")
+    first = submit(keyed, duel, plain_room())
+    expect first.status() == 200
+
+    for leaver in [ann, bo] {
+      expect leaver.delete(duel).status() == 204
+      for restarts in [false, true] {
+        if restarts {
+          kill()
+          start([])
+        }
+
+        retry = submit(keyed, duel, plain_room())
+        expect retry.status() == 200 and retry.body == first.body
+        expect ann.get(duel).status() == 404
+        expect submit(ann.with_header("idempotency-key", "new"), duel, plain_room()).status() == 404
+      }
+    }
+  })
+}
+
 // Creates one family. The tests that use it find each route by themselves.
 fn set_up_customer(name: Str) -> Customer {
   (parent, child, spare) = (sign_up(name), sign_up("little{name}"), log_in(name))
