@@ -7,6 +7,7 @@ import server/scenarios { Reply, TestClient, anonymous, as_user, day, kill, star
 import server/two_worlds
 import ./lookalikes
 import ./samples { backwater, bell_hall, open_hall, open_room, river_cave, steps_of }
+import ./sides { Pair, Side }
 import ./sketch { FragmentReply }
 
 fn with_server(scenario: fn()) { scenarios.run(main, scenario) }
@@ -608,33 +609,48 @@ test "to a stranger, or a player who has left, a duel is like one that doesn't e
   })
 }
 
+// A request with a key, and the reply that it first got.
+data KeyedWrite { call: scenarios.Call, first: Reply }
+
+// Ann sends a request to each route of the game that writes. Returns those, and the duel that she
+// handed a maze in to.
+fn write_with_keys(ann: TestClient, bo: TestClient) -> (List<KeyedWrite>, Text) {
+  (building, racing, left) =
+    (pair_up(bo, ann, small_terms), start_race(bo, ann), start_race(bo, ann))
+  invitation = bo.post("/duels", small_terms).text_at("invitation")
+  writes: List<(Text, Text, Text, Text)> = [
+    ("POST", "/duels", "", small_terms),
+    ("POST", "/invitations/accept", "", json.object().put("invitation", invitation).finish()),
+    ("PUT", "/duels/:id/maze", building, json.object().put("drawing", plain_room()).finish()),
+    ("POST", "/duels/:id/steps", racing, `{"steps":["north"]}`),
+    ("POST", "/duels/:id/gifts", racing, `{"steps":1}`),
+    ("POST", "/duels/:id/give-up", racing, ""),
+    ("DELETE", "/duels/:id", left, ""),
+  ]
+
+  routes = scenarios.served_routes()
+    .filter(it => it.0 != "GET" and it.1 is not "/join" | "/login" | "/logout" | "/me")
+  expect Set.of(routes) == Set.of(writes.map(it => (it.0, it.1)))
+
+  sent = writes.map(((method, route, duel, body)) => {
+    call = ann.with_header("idempotency-key", route)
+      .new_request(method, route.replace("/duels/:id", duel), body)
+    KeyedWrite { call, first: call.send() }
+  })
+
+  expect sent.map(it => it.first.status()) == [201, 200, 200, 200, 200, 200, 204]
+  (sent, building)
+}
+
+fn KeyedWrite.expect_first_reply(self) {
+  retry = @call.send()
+  expect retry.status() == @first.status() and retry.body == @first.body
+}
+
 test "however late any write of the game is retried, it isn't done again" with scenarios {
   with_server(() => {
-    (ann, bo) = (sign_up("ann"), sign_up("bo"))
-    (building, racing, left) =
-      (pair_up(bo, ann, small_terms), start_race(bo, ann), start_race(bo, ann))
-    invitation = bo.post("/duels", small_terms).text_at("invitation")
-    writes: List<(Text, Text, Text, Text)> = [
-      ("POST", "/duels", "", small_terms),
-      ("POST", "/invitations/accept", "", json.object().put("invitation", invitation).finish()),
-      ("PUT", "/duels/:id/maze", building, json.object().put("drawing", plain_room()).finish()),
-      ("POST", "/duels/:id/steps", racing, `{"steps":["north"]}`),
-      ("POST", "/duels/:id/gifts", racing, `{"steps":1}`),
-      ("POST", "/duels/:id/give-up", racing, ""),
-      ("DELETE", "/duels/:id", left, ""),
-    ]
-
-    routes = scenarios.served_routes()
-      .filter(it => it.0 != "GET" and it.1 is not "/join" | "/login" | "/logout" | "/me")
-    expect Set.of(routes) == Set.of(writes.map(it => (it.0, it.1)))
-
-    calls = writes.map(((method, route, duel, body)) => {
-      ann.with_header("idempotency-key", route)
-        .new_request(method, route.replace("/duels/:id", duel), body)
-    })
-
-    firsts = calls.map(call => call.send())
-    expect firsts.map(it => it.status()) == [201, 200, 200, 200, 200, 200, 204]
+    ann = sign_up("ann")
+    (writes, building) = write_with_keys(ann, sign_up("bo"))
     expect submit(ann, building, open_room("T       W", "        X")).status() == 200
     saved = scenarios.stored_rows("duels")
 
@@ -642,15 +658,58 @@ test "however late any write of the game is retried, it isn't done again" with s
     wait(delay)
     kill()
     start([])
-    for at, call in calls {
-      retry = call.send()
+    for write in writes {
       if delay < day * 30 {
-        expect retry.status() == firsts[at].status() and retry.body == firsts[at].body
+        write.expect_first_reply()
       } else {
-        expect retry.status() == 401  // Ann's login has ended.
+        expect write.call.send().status() == 401  // Ann's login has ended.
       }
     }
 
+    expect scenarios.stored_rows("duels") == saved
+  })
+}
+
+// What a player may do to all their duels, or what may befall the server.
+type Change = hands_in(Side) | gets_out(Side) | gives_up(Side) | leaves(Side) | restarts
+type Changes = List<Change> where it.size <= 4
+
+fn duels_of(player: TestClient) -> List<Text> {
+  listed = player.get("/duels")
+  List.filled_by(listed.int_at("duels.size"), i => "/duels/{listed.text_at("duels.{i}.id")}")
+}
+
+test "whatever has happened since, a retry of any write of the game gets its first reply" (
+  changes: Changes,
+) with scenarios {
+  with_server(() => {
+    players = Pair { host: sign_up("bo"), guest: sign_up("ann") }
+    (writes, _) = write_with_keys(players.guest, players.host)
+    for change in changes {
+      match change {
+        :hands_in(side) => for duel in duels_of(players.of(side)) {
+          _ = submit(players.of(side), duel, plain_room())
+        }
+        :gets_out(side) => for duel in duels_of(players.of(side)) {
+          wait(day)
+          _ = walk(players.of(side), duel, "nwwsee")
+        }
+        :gives_up(side) => for duel in duels_of(players.of(side)) {
+          _ = give_up(players.of(side), duel)
+        }
+        :leaves(side) => for duel in duels_of(players.of(side)) {
+          _ = players.of(side).delete(duel)
+        }
+        :restarts => {
+          kill()
+          start([])
+        }
+      }
+    }
+
+    wait(1m)  // so that any win that's due has been saved
+    saved = scenarios.stored_rows("duels")
+    for write in writes { write.expect_first_reply() }
     expect scenarios.stored_rows("duels") == saved
   })
 }
