@@ -86,9 +86,11 @@ None.
   have left.
 - Deleting an account leaves all its duels at once. If the server's memory is full, a member who has
   dozens of them may get 507, and has to leave some first.
-- A retry gets its first reply as it was then, even if that has an old `steps_left`, names a rival who
-  has since left, or tells of a ride by earlier rules. Each new request needs a new key, and a member
-  may use 100,000 keys in 30 days.
+- A retry of a write to a duel gets its first reply as it was then, even if that has an old `steps_left`,
+  names a rival who has since left, is of a duel that the caller has left, or tells of a ride by earlier
+  rules. Each new request needs a new key, and a member may use 100,000 keys in 30 days.
+- A key doesn't cover joining, logging in, logging out or deleting an account. A retried join gets 409
+  `taken`, a retried login gets a new token, and a retried logout or deletion gets 401.
 - While `JOIN_CODE` is set, a join whose `code` is missing or differs at all gets 403 `wrong_code`,
   whatever its name and password, if its address has a try left. The code can be used any number of
   times. With none set, any `code` is ignored. Either way, one address may make up to 600 accounts an

@@ -182,7 +182,17 @@ A `status` is `waiting_for_your_maze`, `waiting_for_rival`, `racing` or `abandon
 the quota of 5,000 leaves you, and 0 once you're out or have given up.
 
 A refusal has an `error` code and a `message`. Send an `idempotency-key` header to make a retry safe
-for 30 days, which is as long as a login lasts. NOTES.md has the finer rules.
+for 30 days, which is as long as a login lasts. The retry gets the first reply, even if you've since left
+the duel. NOTES.md has the finer rules.
+
+A key doesn't cover joining, logging in, logging out or deleting an account. If such a reply is lost:
+
+| After | Do this |
+|-|-|
+| `POST /join` | Send it again. If that gets 409 `taken`, the first may have worked, so log in with that name and password. If you can't, the name is someone else's |
+| `POST /login` | Log in again, and use the new token |
+| `POST /logout` | Send it again. A 401 means that the session has already ended |
+| `DELETE /me` | Send it again. A 401 means that the account is gone or the session has ended, so try to log in. If you can, delete it again |
 
 ## What's proved, and what isn't
 
@@ -253,5 +263,5 @@ Checked at run time, and not proved: that a member has at most 200 duels.
 
 Only tested: signing in, that the joining code stays out of replies, the log and the saved data, that
 outsiders see nothing of a duel, that a deleted account is out of its duels at once, that requests sent
-at once don't undo each other, and that a crash or a retry neither loses an acknowledged step nor takes
-it twice.
+at once don't undo each other, that a retry gets its first reply, and that a crash or a retry neither
+loses an acknowledged step nor takes it twice.

@@ -11,6 +11,8 @@
 // - Someone takes steps that they weren't given. A Race's claim rules that out.
 // - Someone is shown steps that they can't take. The claims of `Race.walk` rule that out.
 // - A retry takes a step twice. Its idempotency key outlasts the login that it was sent with.
+// - A retry of a write to a duel is refused, though the first worked. Whatever depends on the
+//   duel's state is refused inside `database.write`, and main.tests retries every such route.
 // - An explorer learns what they haven't felt before they're out or have given up.
 //   secrecy/duel.stet proves that no answer depends on it.
 // - Someone walks in a maze that they've seen. It isn't revealed until the end of their walk is

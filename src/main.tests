@@ -1298,6 +1298,25 @@ test "a known ride lands on an old scrap, until the explorer has been pushed bac
   })
 }
 
+test "a key doesn't cover joining, logging in, logging out or deleting an account" with scenarios {
+  with_server(() => {
+    joining = anonymous().with_header("idempotency-key", "join")
+    expect joining.post("/join", join_body("ann", none)).status() == 200
+    expect_conflict(joining.post("/join", join_body("ann", none)), "taken")
+
+    logging_in = anonymous().with_header("idempotency-key", "login")
+    logins = List.filled_by(2, _ => logging_in.post("/login", join_body("ann", none)))
+    expect logins[0].text_at("token") != logins[1].text_at("token")
+
+    for at, (method, path) in [("POST", "/logout"), ("DELETE", "/me")] {
+      ann = as_user("ann").with_login(logins[at]).with_header("idempotency-key", path)
+      expect List.filled_by(2, _ => ann.call(method, path, "").status()) == [204, 401]
+    }
+
+    expect not can_log_in("ann")
+  })
+}
+
 test "an old session needs the password to delete the account" with scenarios {
   with_server(() => {
     ann = sign_up("ann")

@@ -90,7 +90,11 @@ data Drawing is Json { drawing: List<Text> }
 
 fn submit_maze(caller: SignedIn<Text>, request: Request, id: Str, sent: Drawing) -> Response {
   // The maze is checked first, so that other writes needn't wait for that. Terms never change.
-  terms = show_duel(caller, request, id).terms
+  terms = show_duel(caller, request, id).terms catch refusal {
+    // The caller may have left since they first sent this, and only a write knows a retry.
+    return database.write(request, caller, (_, _) => fail refusal)
+  }
+
   maze = Maze(Layout(drawing.read_plan(sent.drawing, terms.width, terms.height)))
   database.write(request, caller, (state, tx) => {
     view = access.change_duel(edit state, tx, id, (duel, side) => duel.submit(side, maze, tx.now))
