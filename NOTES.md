@@ -53,7 +53,7 @@ None.
   before a day that has only been shown, whose steps then have to wait until that day comes again.
 - A clock that ran ahead isn't forgiven. A step or a win that's saved while it's 20 days fast moves that
   race on by 20 days for good. Both players get those days' steps, and two escapes in the next 20 real
-  days are a draw.
+  days are a draw. A race that begins then stays on day 1 for 21 real days, and keys age by that clock too.
 - A reply's timing isn't hidden. A write can take a little longer in a maze that's mostly streams.
 - A win over a rival who hasn't given up is shown once it has been saved, which is within a few seconds
   of the day's end if the server can write. Until then the winner is still `escaped`, but a step on the

@@ -28,6 +28,16 @@ no try left, each of its joins gets 429 `too_many` and a `retry-after`, even wit
 code uses up no try, and a restart forgets the count. Behind a proxy, set `STET_BEHIND_PROXY=https` (or
 `http`), or else all callers share the proxy's address, and one stranger can use up everyone's tries.
 
+**The server's clock must be right.** It can't tell a fast clock from days that really passed, so it trusts
+it. If the clock runs weeks ahead, putting it right doesn't undo these:
+
+- **A win can become a draw.** A race in which a step or a win was saved meanwhile stays on that later day
+  until it really comes. So someone who gets out ten days before their rival may only draw.
+- **A new race stalls.** One that began meanwhile stays on day 1, and gives no more daily steps, until the
+  clock has caught up with it.
+- **A retry can be done twice.** A key is forgotten once the clock says that it's 30 days old, so a list of
+  steps that's retried after that is taken again.
+
 ## A first duel
 
 This is for a server with no `JOIN_CODE`.
@@ -247,7 +257,7 @@ The rules:
   exit. The earlier day wins, the other player is told that they lost, and the same day is a draw. If your
   rival has given up, you win by getting out. A win, a draw or a loss that has been told never changes,
   whatever the clock does. But a clock that once ran ahead can make several real days count as one, as
-  NOTES.md explains. That the server declares a win when its day ends is only tested.
+  "Running it" explains. That the server declares a win when its day ends is only tested.
 - **A duel only goes forward.** On every route, only its players change a duel, and once its race has
   begun, its mazes stay as they are and no step is taken back. Nobody can give up for their rival, or undo
   giving up. Those are checked on every write too. That a guest needs the right invitation is only tested.

@@ -210,6 +210,28 @@ test "a win that has been shown outlasts a clock that's set back" with scenarios
   })
 }
 
+test "a clock that ran ahead is trusted, at the cost that the README gives" with scenarios {
+  with_server(() => {
+    retried = start_race(sign_up("ann"), sign_up("bo"))
+    expect walk(log_in("ann").with_header("idempotency-key", "k"), retried, "nn").status() == 200
+    drawn = start_race(log_in("ann"), log_in("bo"))
+
+    scenarios.move_clock(day * 40)
+    wait(5m)
+    expect walk(log_in("ann"), drawn, "n").status() == 200
+    stalled = start_race(log_in("ann"), log_in("bo"))
+    scenarios.move_clock(day * -40)
+
+    (ann, bo) = (log_in("ann"), log_in("bo"))
+    expect walk(ann.with_header("idempotency-key", "k"), retried, "nn").int_at("race.steps_taken")
+      == 4
+    expect walk(ann, drawn, "nwwsee").text_at("race.outcome") == "escaped"
+    wait(day * 10)
+    expect walk(bo, drawn, "nwwsee").text_at("race.outcome") == "drawn"
+    expect ann.get(stalled).int_at("race.day") == 1
+  })
+}
+
 test "a win is settled after a stop over the day's end, whoever is still in the duel"
     with scenarios {
   with_server(() => {
