@@ -1,29 +1,23 @@
 # Notes
 
-## Open questions
-
-None.
-
 ## Rules that must always hold
 
 1. I can never get stuck: wherever I land, I can still reach the treasure and the exit.
-2. My notebook shows only what I've bumped into or felt, and all of it is true.
-3. Two fragments of my map join only when it's certain how they fit.
+2. My notebook shows only what I've bumped into or felt, and all of it is true. Two of its fragments
+   join only when it's certain how they fit.
+3. A ride that's recognized, or that pushes me straight back, never adds a fragment to my map. Being
+   pushed back never moves me to another fragment either.
 4. Until I'm out or have given up, I learn nothing about my rival's maze, or where I am in it, except
    by walking. Nobody outside a duel can see or change it.
-5. Nobody takes more steps than the days and their rival's gifts have given them.
-6. Once a duel has begun, its mazes don't change, and no step is lost or taken back.
-7. We never both win, and whoever gets out on an earlier day never loses.
-8. Once I'm told that I've won, drawn or lost, that never changes.
-9. I can take as many steps as I'm told that I have left, unless I get out or give up first, and never
-   one more.
-10. While a joining code is set, nobody gets an account without it.
-11. Once I've seen my rival's maze, I never take another step in it, even after a crash.
-12. A report shows where the explorer really went.
-13. A recognized ride never adds a fragment to my map.
-14. Remembering rides never changes where a step takes me, or who wins.
-15. A stream that pushes me straight back to where I stood never adds a fragment, or moves me to another.
-16. While the server runs, no address gets more tries at the joining code than it has earned.
+5. Once I've seen my rival's maze, I never take another step in it, even after a crash.
+6. A report shows where the explorer really went.
+7. Nobody takes more steps than the days and their rival's gifts have given them. I can take as many as
+   I'm told that I have left, unless I get out or give up first, and never one more.
+8. Once a duel has begun, its mazes don't change, and no step is lost or taken back.
+9. We never both win, and whoever gets out on an earlier day never loses. Once I'm told that I've won,
+   drawn or lost, that never changes.
+10. While a joining code is set, nobody gets an account without it. While the server runs, no address
+    gets more tries at the code than it has earned.
 
 ## Other rules
 
@@ -77,7 +71,7 @@ None.
   can still watch and give steps. Someone who's out gets `escaped`, and can't give up.
 - Whoever gives up has `lost` once their rival is out, and that rival has `won` at once, whichever acted
   first. If both give up, both outcomes stay `gave_up`.
-- Rules 4 and 11 are about one duel. Nothing stops a builder from using a revealed maze in another.
+- Rules 4 and 5 are about one duel. Nothing stops a builder from using a revealed maze in another.
 - Gifts cost the giver nothing, and can be given once the race has begun, until the rival is out or has
   given up.
 - An invitation works once, and lasts until its host leaves.
