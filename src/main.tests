@@ -5,8 +5,12 @@ import server/access_test { Customer }
 import server/request_search
 import server/scenarios { Reply, TestClient, anonymous, as_user, day, kill, start, wait }
 import server/two_worlds
+import ./duel { Terms }
 import ./lookalikes
-import ./samples { backwater, bell_hall, open_hall, open_room, river_cave, steps_of }
+import ./samples {
+  backwater, bell_hall, open_hall, open_room, plain_room, plan_of, river_cave, size_of, steps_of,
+  tiny_room,
+}
 import ./sides { Pair, Side }
 import ./sketch { FragmentReply }
 
@@ -44,13 +48,20 @@ fn walk(player: TestClient, duel: Str, letters: Str) -> Reply {
   )
 }
 
-// From any start, "nww" fetches the treasure, and then "see" gets out.
-fn plain_room() -> List<Text> { open_room("T        ", "        X") }
-
-fn start_race(host: TestClient, guest: TestClient, terms: Str = small_terms) -> Text {
-  duel = pair_up(host, guest, terms)
-  expect submit(host, duel, plain_room()).status() == 200
-  expect submit(guest, duel, plain_room()).text_at("status") == "racing"
+// Returns the path of a duel whose race has begun, with these mazes and terms that fit them.
+fn start_race(
+  host: TestClient,
+  guest: TestClient,
+  steps_per_day: Int = 5,
+  guest_extra_steps_per_day: Int = 0,
+  by_host: [Text] = plain_room,
+  by_guest: [Text] = plain_room,
+) -> Text {
+  (width, height) = size_of(by_host)
+  terms = Terms { width, height, steps_per_day, guest_extra_steps_per_day }
+  duel = pair_up(host, guest, json.encode(terms))
+  expect submit(host, duel, by_host).status() == 200
+  expect submit(guest, duel, by_guest).text_at("status") == "racing"
   duel
 }
 
@@ -154,7 +165,7 @@ test "a race is run over several days, and outlasts a crash" with scenarios {
   with_server(() => {
     (ann, bo) = (sign_up("ann"), sign_up("bo"))
     duel = start_race(ann, bo)
-    expect submit(ann, duel, plain_room()).text_at("error") == "already_begun"
+    expect submit(ann, duel, plain_room).text_at("error") == "already_begun"
     expect walk(bo, duel, "nwwsee").text_at("error") == "too_many_steps"
     first = walk(bo, duel, "nwwse")
     expect first.int_at("steps.size") == 5 and first.int_at("race.steps_left") == 0
@@ -173,13 +184,10 @@ test "a race is run over several days, and outlasts a crash" with scenarios {
   })
 }
 
-// Either player can get out on the first day.
-const one_day_terms = `{"width":3,"height":2,"steps_per_day":6}`
-
 test "nobody is told that they've won while their rival's draw is being saved" with scenarios {
   with_server(() => {
     (ann, bo) = (sign_up("ann"), sign_up("bo"))
-    duel = start_race(ann, bo, one_day_terms)
+    duel = start_race(ann, bo, steps_per_day: 6)
     expect walk(ann, duel, "nwwsee").text_at("race.outcome") == "escaped"
 
     // Bo gets out a second before the day ends, and Ann looks a second after it has.
@@ -199,7 +207,7 @@ test "nobody is told that they've won while their rival's draw is being saved" w
 test "a win that has been shown outlasts a clock that's set back" with scenarios {
   with_server(() => {
     (ann, bo) = (sign_up("ann"), sign_up("bo"))
-    duel = start_race(ann, bo, one_day_terms)
+    duel = start_race(ann, bo, steps_per_day: 6)
     _ = walk(ann, duel, "nwwsee")
     wait(day + 1m)
     expect ann.get(duel).text_at("race.outcome") == "won"
@@ -236,7 +244,7 @@ test "a win is settled after a stop over the day's end, whoever is still in the 
     with scenarios {
   with_server(() => {
     players = [sign_up("ann"), sign_up("bo")]
-    duel = start_race(players[0], players[1], one_day_terms)
+    duel = start_race(players[0], players[1], steps_per_day: 6)
     (winner, stayer) = (each(0, 1), each(0, 1))
     _ = walk(players[winner], duel, "nwwsee")
     expect players[1 - stayer].delete(duel).status() == 204
@@ -287,11 +295,7 @@ test "each has their own notebook, with the journal of their steps" with scenari
 test "the child can have extra steps each day, and be given more" with scenarios {
   with_server(() => {
     (parent, child) = (sign_up("parent"), sign_up("child"))
-    duel = start_race(
-      parent,
-      child,
-      `{"width":3,"height":2,"steps_per_day":2,"guest_extra_steps_per_day":1}`,
-    )
+    duel = start_race(parent, child, steps_per_day: 2, guest_extra_steps_per_day: 1)
     expect parent.post("{duel}/gifts", `{"steps":3}`).int_at("race.steps_left") == 2
     for gift in [`{"steps":0}`, `{"steps":-1}`, `{"steps":51}`] {
       expect parent.post("{duel}/gifts", gift).status() == 400
@@ -303,14 +307,6 @@ test "the child can have extra steps each day, and be given more" with scenarios
     expect parent.get(duel).int_at("race.steps_left") == 4
     expect child.get(duel).int_at("race.steps_left") == 9
   })
-}
-
-// Begins a race in a maze of two squares by two. From any start, "nwse" gets out on its last step.
-fn start_tiny_race(host: TestClient, guest: TestClient, steps_per_day: Int) -> Text {
-  duel = pair_up(host, guest, `{"width":2,"height":2,"steps_per_day":` + "{steps_per_day}}")
-  maze: List<Text> = ["+---+---+", "| T     |", "+   +   +", "|     X |", "+---+---+"]
-  for player in [host, guest] { expect submit(player, duel, maze).status() == 200 }
-  duel
 }
 
 fn expect_steps_left(player: TestClient, duel: Str, left: Int) {
@@ -325,7 +321,7 @@ fn expect_conflict(reply: Reply, code: Str) {
 test "the steps that are shown stop at the quota, which doesn't end the race" with scenarios {
   with_server(() => {
     (host, guest) = (sign_up("ann"), sign_up("bo"))
-    duel = start_tiny_race(host, guest, steps_per_day: 50)
+    duel = start_race(host, guest, steps_per_day: 50, by_host: tiny_room, by_guest: tiny_room)
     for _ in 0..100 {
       expect host.post("{duel}/gifts", `{"steps":50}`).status() == 200
     }
@@ -361,7 +357,8 @@ test "the steps that are shown stop at the quota, which doesn't end the race" wi
 test "an explorer who is out is shown no steps" with scenarios {
   with_server(() => {
     ann = sign_up("ann")
-    duel = start_tiny_race(ann, sign_up("bo"), steps_per_day: 50)
+    duel =
+      start_race(ann, sign_up("bo"), steps_per_day: 50, by_host: tiny_room, by_guest: tiny_room)
     expect walk(ann, duel, "nwse").int_at("race.steps_left") == 0
     expect_conflict(walk(ann, duel, "n"), "escaped")
   })
@@ -370,7 +367,7 @@ test "an explorer who is out is shown no steps" with scenarios {
 test "steps that carry over are shown, and can all be taken" with scenarios {
   with_server(() => {
     ann = sign_up("ann")
-    duel = start_tiny_race(ann, sign_up("bo"), steps_per_day: 5)
+    duel = start_race(ann, sign_up("bo"), steps_per_day: 5, by_host: tiny_room, by_guest: tiny_room)
     expect walk(ann, duel, "nn").int_at("race.steps_left") == 3
     wait(day)
     expect_steps_left(ann, duel, 8)
@@ -394,9 +391,9 @@ test "leaving before the race abandons it, and ends the invitation" with scenari
   with_server(() => {
     (ann, bo) = (sign_up("ann"), sign_up("bo"))
     duel = pair_up(ann, bo, small_terms)
-    _ = submit(bo, duel, plain_room())
+    _ = submit(bo, duel, plain_room)
     expect bo.delete(duel).status() == 204
-    expect submit(ann, duel, plain_room()).text_at("status") == "abandoned"
+    expect submit(ann, duel, plain_room).text_at("status") == "abandoned"
 
     started = ann.post("/duels", `{}`)
     expect ann.delete("/duels/{started.text_at("id")}").status() == 204
@@ -410,7 +407,7 @@ test "when deleting an account is answered, it's out of every duel, at any stage
     races = [(annika, bo), (bo, annika)].map(((host, guest)) => {
       _ = pair_up(host, guest, small_terms)
       for builder in [host, guest] {
-        _ = submit(builder, pair_up(host, guest, small_terms), plain_room())
+        _ = submit(builder, pair_up(host, guest, small_terms), plain_room)
       }
 
       start_race(host, guest)
@@ -434,13 +431,13 @@ test "once an account is deleted, its invitation is dead and its maze begins no 
     (ann, bo) = (sign_up("ann"), sign_up("bo"))
     invitation = ann.post("/duels", small_terms).text_at("invitation")
     duel = pair_up(ann, bo, small_terms)
-    _ = submit(ann, duel, plain_room())
+    _ = submit(ann, duel, plain_room)
 
     expect ann.delete("/me").status() == 204
     if each(true, false) {
       expect accept(bo, invitation).status() == 404
     } else {
-      expect submit(bo, duel, plain_room()).text_at("status") == "abandoned"
+      expect submit(bo, duel, plain_room).text_at("status") == "abandoned"
     }
   })
 }
@@ -496,11 +493,11 @@ test "Bo can't tell which maze Ann has built, except by walking into the differe
       _ = worlds.secretly_either(
         owner: ann,
         outsiders: [bo, anonymous()],
-        () => submit(ann, duel, plain_room()),
+        () => submit(ann, duel, plain_room),
         () => submit(ann, duel, open_room("T |      ", "        X")),
       )
 
-      _ = submit(bo, duel, plain_room())
+      _ = submit(bo, duel, plain_room)
       _ = walk(bo, duel, "ss")
     },
     except: ["POST /duels/:id/steps", "POST /duels/:id/give-up"],
@@ -515,21 +512,21 @@ FixedChoice is Random {
   forward bytes
 }
 
-// An explorer starts on this one of the squares that are allowed, counting along the rows from 0.
-fn with_starts_on(choice: Size, scenario: fn()) {
+// With a `choice` of 0, each explorer starts on the first square that's allowed.
+fn with_fixed_draws(choice: Size, scenario: fn()) {
   scenarios.run(() => {
     with Random = FixedChoice { choice } { main() }
   }, scenario)
 }
 
-fn with_known_starts(scenario: fn()) { with_starts_on(0, scenario) }
+fn with_first_starts(scenario: fn()) { with_fixed_draws(0, scenario) }
 
 // Other steps would tell these mazes apart, so the scene has all that Bo takes.
 test "Bo can't tell where he is, or anything else that he hasn't felt" with scenarios {
   set_time_limit(5m)
   secret = each(lookalikes.Secret.all)
   two_worlds.run(
-    with_known_starts,
+    with_first_starts,
     worlds => {
       (ann, bo) = (sign_up("ann"), sign_up("bo"))
       duel = pair_up(ann, bo, lookalikes.terms)
@@ -557,7 +554,7 @@ test "Bo can't tell where he is, or anything else that he hasn't felt" with scen
 
 // `two_worlds` can't leave out a route that reads, so this compares two duels.
 test "only by watching can Ann tell where Bo has gone, or that he has the treasure" with scenarios {
-  with_known_starts(() => {
+  with_first_starts(() => {
     (ann, bo) = (sign_up("ann"), sign_up("bo"))
     told = ["ww", "se"].map(letters => {
       duel = start_race(ann, bo)
@@ -587,7 +584,7 @@ test "nobody else can tell that Ann has a duel, without its invitation" with sce
         () => ann.post("/duels", small_terms),
       )
       duel = "/duels/{started.text_at("id")}"
-      _ = submit(bo, duel, plain_room())
+      _ = submit(bo, duel, plain_room)
       _ = walk(bo, duel, "n")
       _ = bo.post("{duel}/gifts", `{"steps":1}`)
       _ = give_up(bo, duel)
@@ -603,7 +600,7 @@ fn duel_requests() -> List<(Text, Text, Text)> {
     ("GET", "/duels/:id/notebook", ""),
     ("GET", "/duels/:id/watch", ""),
     ("GET", "/duels/:id/reveal", ""),
-    ("PUT", "/duels/:id/maze", json.object().put("drawing", plain_room()).finish()),
+    ("PUT", "/duels/:id/maze", json.object().put("drawing", plain_room).finish()),
     ("POST", "/duels/:id/steps", `{"steps":["north"]}`),
     ("POST", "/duels/:id/gifts", `{"steps":1}`),
     ("POST", "/duels/:id/give-up", ""),
@@ -643,7 +640,7 @@ fn write_with_keys(ann: TestClient, bo: TestClient) -> (List<KeyedWrite>, Text) 
   writes: List<(Text, Text, Text, Text)> = [
     ("POST", "/duels", "", small_terms),
     ("POST", "/invitations/accept", "", json.object().put("invitation", invitation).finish()),
-    ("PUT", "/duels/:id/maze", building, json.object().put("drawing", plain_room()).finish()),
+    ("PUT", "/duels/:id/maze", building, json.object().put("drawing", plain_room).finish()),
     ("POST", "/duels/:id/steps", racing, `{"steps":["north"]}`),
     ("POST", "/duels/:id/gifts", racing, `{"steps":1}`),
     ("POST", "/duels/:id/give-up", racing, ""),
@@ -710,7 +707,7 @@ test "whatever has happened since, a retry of any write of the game gets its fir
     for change in changes {
       match change {
         :hands_in(side) => for duel in duels_of(players.of(side)) {
-          _ = submit(players.of(side), duel, plain_room())
+          _ = submit(players.of(side), duel, plain_room)
         }
         :gets_out(side) => for duel in duels_of(players.of(side)) {
           wait(day)
@@ -741,7 +738,7 @@ test "a maze that's handed in again after leaving gets its first reply" with sce
     (ann, bo) = (sign_up("ann"), sign_up("bo"))
     duel = pair_up(ann, bo, small_terms)
     keyed = ann.with_header("idempotency-key", "k")
-    first = submit(keyed, duel, plain_room())
+    first = submit(keyed, duel, plain_room)
     expect first.status() == 200
 
     for leaver in [ann, bo] {
@@ -752,10 +749,10 @@ test "a maze that's handed in again after leaving gets its first reply" with sce
           start([])
         }
 
-        retry = submit(keyed, duel, plain_room())
+        retry = submit(keyed, duel, plain_room)
         expect retry.status() == 200 and retry.body == first.body
         expect ann.get(duel).status() == 404
-        expect submit(ann.with_header("idempotency-key", "new"), duel, plain_room()).status() == 404
+        expect submit(ann.with_header("idempotency-key", "new"), duel, plain_room).status() == 404
       }
     }
   })
@@ -795,16 +792,37 @@ test "no sequence of requests breaks a rule" (seed: request_search.Seed) with sc
   request_search.run(with_server, seed, set_up_customer)
 }
 
-const cave_terms = `{"width":4,"height":3,"steps_per_day":20}`
 const out_of_the_hall = "nnwwwsseee"
 
-// The guest explores `cave`, and the host explores the open hall.
-fn start_cave_race(cave: [Text] = river_cave) -> (TestClient, TestClient, Text) {
+// Runs a scene on a race in which the guest explores `cave`, and the host explores the open hall.
+// The guest starts on the square at (column, row) if one is given, and otherwise at random.
+fn with_cave_race(
+  cave: [Text],
+  start_on: (Int, Int)? = none,
+  steps_per_day: Int = 20,
+  scene: fn(TestClient, TestClient, Text),
+) {
+  if start_on is some(square) {
+    with_fixed_draws(draw_for(cave, square), () => play_cave_race(cave, steps_per_day, scene))
+  } else {
+    with_server(() => play_cave_race(cave, steps_per_day, scene))
+  }
+}
+
+fn play_cave_race(cave: [Text], steps_per_day: Int, scene: fn(TestClient, TestClient, Text)) {
   (host, guest) = (sign_up("ann"), sign_up("bo"))
-  duel = pair_up(host, guest, cave_terms)
-  expect submit(host, duel, cave).status() == 200
-  expect submit(guest, duel, open_hall).text_at("status") == "racing"
-  (host, guest, duel)
+  scene(host, guest, start_race(host, guest, steps_per_day, by_host: cave, by_guest: open_hall))
+}
+
+// The server draws a start from the squares that aren't a stream or the treasure, row by row.
+fn draw_for(maze: [Text], square: (Int, Int)) -> Size {
+  var starts = List<(Int, Int)>()
+  for spot, it in plan_of(maze).squares {
+    if it.tile is :stream(_) | :landmark(:treasure) { continue }
+    starts.push((spot.column + 1, spot.row + 1))
+  }
+
+  starts.find(square) else panic("nobody starts on that square")
 }
 
 fn give_up(player: TestClient, duel: Str) -> Reply { player.post("{duel}/give-up", "") }
@@ -819,8 +837,7 @@ fn who_gave_up(reply: Reply) -> Text {
 }
 
 test "one who gives up can still give steps, and their rival wins by getting out" with scenarios {
-  with_server(() => {
-    (host, guest, duel) = start_cave_race()
+  with_cave_race(river_cave, (host, guest, duel) => {
     expect who_gave_up(walk(guest, duel, "nns")) == "false false"
     given_up = give_up(guest, duel)
     expect given_up.status() == 200 and given_up.body == guest.get(duel).body
@@ -840,8 +857,7 @@ test "one who gives up can still give steps, and their rival wins by getting out
 }
 
 test "if both give up, neither ever wins or walks again" with scenarios {
-  with_server(() => {
-    (host, guest, duel) = start_cave_race()
+  with_cave_race(river_cave, (host, guest, duel) => {
     for player in [host, guest] { expect give_up(player, duel).status() == 200 }
     kill()
     start([])
@@ -861,7 +877,7 @@ test "if both give up, neither ever wins or walks again" with scenarios {
 test "when one gives up as both get out, just one of that player's requests counts" with scenarios {
   with_server(() => {
     (ann, bo) = (sign_up("ann"), sign_up("bo"))
-    duel = start_race(ann, bo, one_day_terms)
+    duel = start_race(ann, bo, steps_per_day: 6)
     replies = simulate(only: [], () => tasks.map_index(3, i => match i {
       0 => give_up(bo, duel)
       1 => walk(bo, duel, "nwwsee")
@@ -878,10 +894,6 @@ test "when one gives up as both get out, just one of that player's requests coun
     }
   })
 }
-
-// Two starts in the river cave, for `with_starts_on`.
-const west_of_the_well = 2
-const south_of_the_well = 7
 
 fn square_at(report: Reply, path: Str) -> (Int, Int) {
   (report.int_at("{path}.column"), report.int_at("{path}.row"))
@@ -908,8 +920,7 @@ fn expect_maze(report: Reply, lines: [Text]) {
 }
 
 test "a builder watches their rival from the start to the way out" with scenarios {
-  with_starts_on(west_of_the_well, () => {
-    (host, guest, duel) = start_cave_race()
+  with_cave_race(river_cave, start_on: (2, 2), (host, guest, duel) => {
     var seen = host.get("{duel}/watch")
     expect seen.json_at("start") == `{"column":2,"row":2}` and square_at(seen, "position") == (2, 2)
     expect seen.int_at("shortest") == 5 and seen.int_at("steps_to_go") == 5
@@ -955,8 +966,7 @@ test "a builder watches their rival from the start to the way out" with scenario
 }
 
 test "a stream can bring an explorer back to where they stood" with scenarios {
-  with_starts_on(south_of_the_well, () => {
-    (host, guest, duel) = start_cave_race()
+  with_cave_race(river_cave, start_on: (3, 3), (host, guest, duel) => {
     _ = walk(guest, duel, "nns")
     seen = host.get("{duel}/watch")
     expect positions(seen) == [(3, 2), (3, 2), (3, 3)] and origins(seen) == [(1, (3, 3))]
@@ -969,8 +979,7 @@ test "a stream can bring an explorer back to where they stood" with scenarios {
 
 test "a report is the explorer's notebook with the truth added, and watching changes nothing"
     with scenarios {
-  with_starts_on(west_of_the_well, () => {
-    (host, guest, duel) = start_cave_race()
+  with_cave_race(river_cave, start_on: (2, 2), (host, guest, duel) => {
     _ = walk(guest, duel, "nswsnenwnes")
     saved = scenarios.stored_rows("duels")
     (seen, notebook) = (host.get("{duel}/watch"), guest.get("{duel}/notebook"))
@@ -988,8 +997,7 @@ test "a report is the explorer's notebook with the truth added, and watching cha
 }
 
 test "each sees their rival's maze as soon as they're out or have given up" with scenarios {
-  with_starts_on(west_of_the_well, () => {
-    (host, guest, duel) = start_cave_race()
+  with_cave_race(river_cave, start_on: (2, 2), (host, guest, duel) => {
     expect walk(guest, duel, "nswsnenwnese").text_at("race.outcome") == "escaped"
     notebook = guest.get("{duel}/notebook")
     revealed = guest.get("{duel}/reveal")
@@ -1009,8 +1017,7 @@ test "each sees their rival's maze as soon as they're out or have given up" with
 }
 
 test "one who has lost stays in the dark until they give up" with scenarios {
-  with_server(() => {
-    (host, guest, duel) = start_cave_race()
+  with_cave_race(river_cave, (host, guest, duel) => {
     _ = walk(host, duel, out_of_the_hall)
     wait(day + 5s)
     expect outcome_for(guest, duel) == "lost"
@@ -1028,8 +1035,7 @@ fn watch_reveal_and_give_up(player: TestClient, duel: Str) -> List<Reply> {
 }
 
 test "a rival who leaves can still be watched, and hasn't given up" with scenarios {
-  with_server(() => {
-    (host, guest, duel) = start_cave_race()
+  with_cave_race(river_cave, (host, guest, duel) => {
     _ = walk(guest, duel, "n")
     seen = host.get("{duel}/watch")
     expect guest.delete(if each(true, false) { duel } else { "/me" }).status() == 204
@@ -1046,8 +1052,7 @@ test "a rival who leaves can still be watched, and hasn't given up" with scenari
 }
 
 test "leaving ends watching and the reveal, even for one who had given up" with scenarios {
-  with_server(() => {
-    (_, guest, duel) = start_cave_race()
+  with_cave_race(river_cave, (_, guest, duel) => {
     if each(true, false) { expect give_up(guest, duel).status() == 200 }
     expect guest.delete(duel).status() == 204
     for outsider in [guest, sign_up("cy")] {
@@ -1059,7 +1064,7 @@ test "leaving ends watching and the reveal, even for one who had given up" with 
 test "before the race, nobody can watch, see a maze or give up" with scenarios {
   with_server(() => {
     (host, guest) = (sign_up("ann"), sign_up("bo"))
-    duel = pair_up(host, guest, cave_terms)
+    duel = pair_up(host, guest, `{"width":4,"height":3}`)
     expect submit(host, duel, river_cave).status() == 200
     for player in [host, guest] {
       for reply in watch_reveal_and_give_up(player, duel) { expect_conflict(reply, "not_begun") }
@@ -1075,7 +1080,7 @@ fn end_walk(player: TestClient, duel: Str, by_giving_up: Bool) -> Reply {
 test "the maze stays dark while the end of a walk is being saved" with scenarios {
   with_server(() => {
     ann = sign_up("ann")
-    duel = start_race(ann, sign_up("bo"), one_day_terms)
+    duel = start_race(ann, sign_up("bo"), steps_per_day: 6)
     by_giving_up = each(true, false)
     scenarios.set_disk_fault(:slow(3s))
     replies = tasks.map_index(2, i => {
@@ -1093,7 +1098,7 @@ test "the maze stays dark while the end of a walk is being saved" with scenarios
 test "whatever fails, nobody takes a step in a maze that they've seen" with scenarios {
   with_server(() => {
     ann = sign_up("ann")
-    duel = start_race(ann, sign_up("bo"), `{"width":3,"height":2,"steps_per_day":20}`)
+    duel = start_race(ann, sign_up("bo"), steps_per_day: 20)
     by_giving_up = each(true, false)
     replies = simulate(() => tasks.map_index(3, i => {
       if i == 0 { return ann.get("{duel}/reveal") }
@@ -1109,10 +1114,6 @@ test "whatever fails, nobody takes a step in a maze that they've seen" with scen
     }
   })
 }
-
-// Starts for `with_starts_on`, in the river cave and in the bell hall.
-const east_of_the_trapdoor = 6
-const on_the_bell = 0
 
 // Which steps in this list were known rides, counting from 0.
 fn known_rides(reply: Reply, list: Str) -> List<Int> {
@@ -1138,8 +1139,7 @@ fn expect_sketch(notebook: Reply, fragment: Int, lines: [Text]) {
 
 test "a pair of trapdoors leaves two fragments, however often it's used, even across a restart"
     with scenarios {
-  with_starts_on(east_of_the_trapdoor, () => {
-    (host, guest, duel) = start_cave_race()
+  with_cave_race(river_cave, start_on: (2, 3), (host, guest, duel) => {
     var told = walk(guest, duel, "wsn")
     expect known_rides(told, "steps") == [2] and told.json_at("steps.2.joined_fragments") == "false"
     expect told.text_at("steps.2.story")
@@ -1172,8 +1172,7 @@ test "a pair of trapdoors leaves two fragments, however often it's used, even ac
 }
 
 test "a stream's square is known from another side, but its other square isn't" with scenarios {
-  with_starts_on(on_the_bell, () => {
-    (host, guest, duel) = start_cave_race(bell_hall)
+  with_cave_race(bell_hall, start_on: (2, 1), (host, guest, duel) => {
     told = walk(guest, duel, "snww")
     expect known_rides(told, "steps") == [] and told.json_at("steps.3.joined_fragments") == "true"
     expect known_rides(walk(guest, duel, "wse"), "steps") == [2]
@@ -1197,8 +1196,7 @@ test "a stream's square is known from another side, but its other square isn't" 
 
 // To recognize this ride would show the explorer how their two fragments fit.
 test "the same stream square isn't known from a fragment that hasn't been joined" with scenarios {
-  with_starts_on(on_the_bell, () => {
-    (host, guest, duel) = start_cave_race(bell_hall)
+  with_cave_race(bell_hall, start_on: (2, 1), (host, guest, duel) => {
     expect known_rides(walk(guest, duel, "esnws"), "steps") == []
     expect whereabouts(guest.get("{duel}/notebook")) == ["1", "2", "3 at 0, 0"]
     expect origins(host.get("{duel}/watch")) == [(1, (2, 1)), (2, (4, 2)), (3, (4, 2))]
@@ -1210,8 +1208,7 @@ test "the same stream square isn't known from a fragment that hasn't been joined
 }
 
 test "a known ride can end at the exit, and let the explorer out" with scenarios {
-  with_starts_on(on_the_bell, () => {
-    (_, guest, duel) = start_cave_race(bell_hall)
+  with_cave_race(bell_hall, start_on: (2, 1), (_, guest, duel) => {
     expect walk(guest, duel, "eesswwnne").json_at("steps.8.joined_fragments") == "true"
     out = walk(guest, duel, "eessww")
     expect known_rides(out, "steps") == [5] and out.json_at("steps.5.joined_fragments") == "false"
@@ -1224,16 +1221,10 @@ test "a known ride can end at the exit, and let the explorer out" with scenarios
   })
 }
 
-// More starts for `with_starts_on`: one in the bell hall, and two in the backwater.
-const where_the_stream_ends = 4
-const on_the_backwater_trapdoor = 0
-const on_the_backwater_bell = 3
-
 fn has_join(told: Reply) -> Bool { told.body.contains(`"joined_fragments":true`) }
 
 test "wading against a stream leaves one fragment, even across a restart" with scenarios {
-  with_starts_on(where_the_stream_ends, () => {
-    (host, guest, duel) = start_cave_race(bell_hall)
+  with_cave_race(bell_hall, start_on: (4, 2), (host, guest, duel) => {
     var told = walk(guest, duel, "wwwww")
     expect whereabouts(guest.get("{duel}/notebook")) == ["1 at 0, 0"]
     expect known_rides(told, "steps") == [1, 2, 3, 4] and not has_join(told)
@@ -1269,8 +1260,7 @@ test "wading against a stream leaves one fragment, even across a restart" with s
 }
 
 test "being pushed back onto a landmark joins nothing, and uses up no number" with scenarios {
-  with_starts_on(on_the_backwater_bell, () => {
-    (_, guest, duel) = start_cave_race(backwater)
+  with_cave_race(backwater, start_on: (2, 2), (_, guest, duel) => {
     told = walk(guest, duel, "e")
     expect known_rides(told, "steps") == [] and not has_join(told)
     expect told.text_at("steps.0.story")
@@ -1281,8 +1271,7 @@ test "being pushed back onto a landmark joins nothing, and uses up no number" wi
 }
 
 test "a stream that flows back onto a trapdoor drops the explorer through it" with scenarios {
-  with_starts_on(on_the_backwater_trapdoor, () => {
-    (host, guest, duel) = start_cave_race(backwater)
+  with_cave_race(backwater, start_on: (2, 1), (host, guest, duel) => {
     expect walk(guest, duel, "e").text_at("steps.0.story")
       == "Splash! A stream to the east pulls you west, and drops you through a trapdoor."
     expect whereabouts(guest.get("{duel}/notebook")) == ["1", "2 at 0, 0"]
@@ -1291,8 +1280,7 @@ test "a stream that flows back onto a trapdoor drops the explorer through it" wi
 }
 
 test "being pushed back never moves the explorer to an old scrap" with scenarios {
-  with_starts_on(on_the_bell, () => {
-    (_, guest, duel) = start_cave_race(bell_hall)
+  with_cave_race(bell_hall, start_on: (2, 1), (_, guest, duel) => {
     told = walk(guest, duel, "eeswwnwweesw")
     expect whereabouts(guest.get("{duel}/notebook")) == ["1 at 2, 1"]
     expect known_rides(told, "steps") == [4, 11] and not has_join(told)
@@ -1301,8 +1289,7 @@ test "being pushed back never moves the explorer to an old scrap" with scenarios
 
 test "a known ride lands on an old scrap, until the explorer has been pushed back by it"
     with scenarios {
-  with_starts_on(on_the_bell, () => {
-    (_, guest, duel) = start_cave_race(bell_hall)
+  with_cave_race(bell_hall, start_on: (2, 1), (_, guest, duel) => {
     _ = walk(guest, duel, "esnws")
     expect whereabouts(guest.get("{duel}/notebook")) == ["1", "2", "3 at 0, 0"]
     _ = walk(guest, duel, "nww")

@@ -50,8 +50,18 @@ pub const backwater: List<Text> = [
   "+---+---+---+---+",
 ]
 
+// From any start, "nww" fetches the treasure, and then "see" gets out.
+pub const plain_room: List<Text> = open_room("T        ", "        X")
+
+// From any start, "nwse" gets out on its last step.
+pub const tiny_room: List<Text> = ["+---+---+", "| T     |", "+   +   +", "|     X |", "+---+---+"]
+
+// A drawing's width and height, in squares.
+pub fn size_of(lines: [Text]) -> (Length, Length) { (lines[0].size / 4, lines.size / 2) }
+
 pub fn plan_of(lines: [Text]) -> Plan {
-  drawing.read_plan(lines, lines[0].size / 4, lines.size / 2)
+  (width, height) = size_of(lines)
+  drawing.read_plan(lines, width, height)
 }
 
 pub fn layout_of(lines: [Text]) -> Layout { Layout(plan_of(lines)) }
