@@ -3,7 +3,7 @@ import json
 import tasks
 import server/access_test { Customer }
 import server/request_search
-import server/scenarios { Reply, TestClient, anonymous, as_user, day, kill, start, wait }
+import server/scenarios { Call, Reply, TestClient, anonymous, as_user, day, kill, start, wait }
 import server/two_worlds
 import ./duel { Terms }
 import ./lookalikes
@@ -25,8 +25,10 @@ fn log_in(name: Str) -> TestClient {
     .with_login(anonymous().post("/login", "name={name}&password={name}+password", :form))
 }
 
+fn invitation_body(invitation: Str) -> Text { json.object().put("invitation", invitation).finish() }
+
 fn accept(guest: TestClient, invitation: Str) -> Reply {
-  guest.post("/invitations/accept", json.object().put("invitation", invitation).finish())
+  guest.post("/invitations/accept", invitation_body(invitation))
 }
 
 // Returns the path of a new duel between these two.
@@ -35,8 +37,10 @@ fn pair_up(host: TestClient, guest: TestClient, terms: Str) -> Text {
   "/duels/{accept(guest, invitation).text_at("id")}"
 }
 
+fn maze_body(lines: [Text]) -> Text { json.object().put("drawing", lines).finish() }
+
 fn submit(player: TestClient, duel: Str, lines: [Text]) -> Reply {
-  player.put("{duel}/maze", json.object().put("drawing", lines).finish())
+  player.put("{duel}/maze", maze_body(lines))
 }
 
 const small_terms = `{"width":3,"height":2}`
@@ -560,9 +564,9 @@ test "only by watching can Ann tell where Bo has gone, or that he has the treasu
       duel = start_race(ann, bo)
       day_ends = walk(bo, duel, letters).text_at("race.next_day_at")
       var replies: List<Text> = [ann.get("/duels").json_at("duels.0")]
-      for (method, route, body) in duel_requests() {
-        if route == "/duels/:id/watch" { continue }
-        replies.push(ann.call(method, route.replace("/duels/:id", duel), body).body)
+      for request in duel_requests() {
+        if request.route == "/duels/:id/watch" { continue }
+        replies.push(request.call(ann, duel).send().body)
       }
 
       replies.map(it => it.replace(duel.trim_prefix("/duels/"), "").replace(day_ends, ""))
@@ -593,35 +597,42 @@ test "nobody else can tell that Ann has a duel, without its invitation" with sce
   )
 }
 
+data SampleRequest { method: Text, route: Text, body: Text = "" }
+
 // A request for each route under /duels/:id, which would work for a player at the right stage.
-fn duel_requests() -> List<(Text, Text, Text)> {
+fn duel_requests() -> List<SampleRequest> {
   [
-    ("GET", "/duels/:id", ""),
-    ("GET", "/duels/:id/notebook", ""),
-    ("GET", "/duels/:id/watch", ""),
-    ("GET", "/duels/:id/reveal", ""),
-    ("PUT", "/duels/:id/maze", json.object().put("drawing", plain_room).finish()),
-    ("POST", "/duels/:id/steps", `{"steps":["north"]}`),
-    ("POST", "/duels/:id/gifts", `{"steps":1}`),
-    ("POST", "/duels/:id/give-up", ""),
-    ("DELETE", "/duels/:id", ""),
+    SampleRequest { method: "GET", route: "/duels/:id" },
+    SampleRequest { method: "GET", route: "/duels/:id/notebook" },
+    SampleRequest { method: "GET", route: "/duels/:id/watch" },
+    SampleRequest { method: "GET", route: "/duels/:id/reveal" },
+    SampleRequest { method: "PUT", route: "/duels/:id/maze", body: maze_body(plain_room) },
+    SampleRequest { method: "POST", route: "/duels/:id/steps", body: `{"steps":["north"]}` },
+    SampleRequest { method: "POST", route: "/duels/:id/gifts", body: `{"steps":1}` },
+    SampleRequest { method: "POST", route: "/duels/:id/give-up" },
+    SampleRequest { method: "DELETE", route: "/duels/:id" },
   ]
+}
+
+// This request from this client, about the duel that has this path.
+fn SampleRequest.call(self, client: TestClient, duel: Str) -> Call {
+  client.new_request(@method, @route.replace("/duels/:id", duel), @body)
 }
 
 test "to a stranger, or a player who has left, a duel is like one that doesn't exist"
     with scenarios {
   with_server(() => {
     routes = scenarios.served_routes().filter(it => it.1.starts_with("/duels/:id"))
-    expect Set.of(routes) == Set.of(duel_requests().map(it => (it.0, it.1)))
+    expect Set.of(routes) == Set.of(duel_requests().map(it => (it.method, it.route)))
 
     (ann, bo, cy) = (sign_up("ann"), sign_up("bo"), sign_up("cy"))
     (building, racing, left) =
       (pair_up(ann, bo, small_terms), start_race(ann, bo), start_race(cy, bo))
     expect cy.delete(left).status() == 204
-    for (method, route, body) in duel_requests() {
-      missing = cy.call(method, route.replace(":id", "0"), body)
+    for request in duel_requests() {
+      missing = request.call(cy, "/duels/0").send()
       for duel in [building, racing, left] {
-        refusal = cy.call(method, route.replace("/duels/:id", duel), body)
+        refusal = request.call(cy, duel).send()
         expect refusal.status() == 404 and refusal.body == missing.body
       }
     }
@@ -629,7 +640,7 @@ test "to a stranger, or a player who has left, a duel is like one that doesn't e
 }
 
 // A request with a key, and the reply that it first got.
-data KeyedWrite { call: scenarios.Call, first: Reply }
+data KeyedWrite { call: Call, first: Reply }
 
 // Ann sends a request to each route of the game that writes. Returns those, and the duel that she
 // handed a maze in to.
@@ -637,23 +648,28 @@ fn write_with_keys(ann: TestClient, bo: TestClient) -> (List<KeyedWrite>, Text) 
   (building, racing, left) =
     (pair_up(bo, ann, small_terms), start_race(bo, ann), start_race(bo, ann))
   invitation = bo.post("/duels", small_terms).text_at("invitation")
-  writes: List<(Text, Text, Text, Text)> = [
-    ("POST", "/duels", "", small_terms),
-    ("POST", "/invitations/accept", "", json.object().put("invitation", invitation).finish()),
-    ("PUT", "/duels/:id/maze", building, json.object().put("drawing", plain_room).finish()),
-    ("POST", "/duels/:id/steps", racing, `{"steps":["north"]}`),
-    ("POST", "/duels/:id/gifts", racing, `{"steps":1}`),
-    ("POST", "/duels/:id/give-up", racing, ""),
-    ("DELETE", "/duels/:id", left, ""),
+  var writes: List<SampleRequest> = [
+    SampleRequest { method: "POST", route: "/duels", body: small_terms },
+    SampleRequest {
+      method: "POST",
+      route: "/invitations/accept",
+      body: invitation_body(invitation),
+    },
   ]
+  writes.extend(duel_requests().filter(it => it.method != "GET"))
 
   routes = scenarios.served_routes()
     .filter(it => it.0 != "GET" and it.1 is not "/join" | "/login" | "/logout" | "/me")
-  expect Set.of(routes) == Set.of(writes.map(it => (it.0, it.1)))
+  expect Set.of(routes) == Set.of(writes.map(it => (it.method, it.route)))
 
-  sent = writes.map(((method, route, duel, body)) => {
-    call = ann.with_header("idempotency-key", route)
-      .new_request(method, route.replace("/duels/:id", duel), body)
+  sent = writes.map(write => {
+    duel = match write.route {
+      "/duels/:id/maze" => building
+      "/duels/:id" => left
+      else => racing
+    }
+
+    call = write.call(ann.with_header("idempotency-key", write.route), duel)
     KeyedWrite { call, first: call.send() }
   })
 
@@ -1314,7 +1330,7 @@ test "a key doesn't cover joining, logging in, logging out or deleting an accoun
     expect_conflict(joining.post("/join", join_body("ann", none)), "taken")
 
     logging_in = anonymous().with_header("idempotency-key", "login")
-    logins = List.filled_by(2, _ => logging_in.post("/login", join_body("ann", none)))
+    logins = List.filled_by(2, _ => logging_in.post("/login", login_body("ann")))
     expect logins[0].text_at("token") != logins[1].text_at("token")
 
     for at, (method, path) in [("POST", "/logout"), ("DELETE", "/me")] {
@@ -1341,16 +1357,21 @@ fn with_join_code(code: Str, scenario: fn()) {
   scenarios.run(main, settings: ["JOIN_CODE={code}"], scenario)
 }
 
+fn credentials(name: Str) -> json.Writer {
+  json.object().put("name", name).put("password", "{name} password")
+}
+
+fn login_body(name: Str) -> Text { credentials(name).finish() }
+
 fn join_body(name: Str, code: Str?) -> Text {
-  login = json.object().put("name", name).put("password", "{name} password")
-  if code is some(sent) { login.put("code", sent).finish() } else { login.finish() }
+  var body = credentials(name)
+  if code is some(sent) { body = body.put("code", sent) }
+  body.finish()
 }
 
 fn join(name: Str, code: Str?) -> Reply { anonymous().post("/join", join_body(name, code)) }
 
-fn can_log_in(name: Str) -> Bool {
-  anonymous().post("/login", join_body(name, none)).status() == 200
-}
+fn can_log_in(name: Str) -> Bool { anonymous().post("/login", login_body(name)).status() == 200 }
 
 fn is_wrong_code(reply: Reply) -> Bool {
   reply.status() == 403 and reply.text_at("error") == "wrong_code"
@@ -1511,7 +1532,7 @@ test "after ten wrong codes an address has to wait, and nothing else does" with 
 
     expect not can_log_in("cy")
     players = ["mum", "kid"].map(name => {
-      at_address(1).with_login(at_address(1).post("/login", join_body(name, none)))
+      at_address(1).with_login(at_address(1).post("/login", login_body(name)))
     })
 
     expect walk(players[1], start_race(players[0], players[1]), "n").status() == 200
