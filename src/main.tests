@@ -3,71 +3,20 @@ import json
 import tasks
 import server/access_test { Customer }
 import server/request_search
-import server/scenarios { Call, Reply, TestClient, anonymous, as_user, day, kill, start, wait }
+import server/scenarios { anonymous, as_user, Call, day, kill, Reply, start, TestClient, wait }
 import server/two_worlds
-import ./duel { Terms }
 import ./lookalikes
 import ./samples {
-  backwater, bell_hall, open_hall, open_room, plain_room, plan_of, river_cave, size_of, steps_of,
-  tiny_room,
+  backwater, bell_hall, open_hall, open_room, out_of_the_hall, plain_room, river_cave, tiny_room,
+}
+import ./scenes/helpers {
+  accept, can_log_in, duel_requests, expect_conflict, expect_maze, expect_steps_left, give_a_step,
+  give_up, invitation_body, join_body, known_rides, log_in, login_body, origins, outcome_for,
+  pair_up, SampleRequest, sign_up, small_terms, square_at, start_race, submit, walk, who_gave_up,
+  with_cave_race, with_first_starts, with_server,
 }
 import ./sides { Pair, Side }
 import ./sketch { FragmentReply }
-
-fn with_server(scenario: fn()) { scenarios.run(main, scenario) }
-
-fn sign_up(name: Str) -> TestClient {
-  as_user(name).with_login(anonymous().post("/join", "name={name}&password={name}+password", :form))
-}
-
-fn log_in(name: Str) -> TestClient {
-  as_user(name)
-    .with_login(anonymous().post("/login", "name={name}&password={name}+password", :form))
-}
-
-fn invitation_body(invitation: Str) -> Text { json.object().put("invitation", invitation).finish() }
-
-fn accept(guest: TestClient, invitation: Str) -> Reply {
-  guest.post("/invitations/accept", invitation_body(invitation))
-}
-
-// Returns the path of a new duel between these two.
-fn pair_up(host: TestClient, guest: TestClient, terms: Str) -> Text {
-  invitation = host.post("/duels", terms).text_at("invitation")
-  "/duels/{accept(guest, invitation).text_at("id")}"
-}
-
-fn maze_body(lines: [Text]) -> Text { json.object().put("drawing", lines).finish() }
-
-fn submit(player: TestClient, duel: Str, lines: [Text]) -> Reply {
-  player.put("{duel}/maze", maze_body(lines))
-}
-
-const small_terms = `{"width":3,"height":2}`
-
-fn walk(player: TestClient, duel: Str, letters: Str) -> Reply {
-  player.post(
-    "{duel}/steps",
-    json.object().put("steps", steps_of(letters).map(it => it.name)).finish(),
-  )
-}
-
-// Returns the path of a duel whose race has begun, with these mazes and terms that fit them.
-fn start_race(
-  host: TestClient,
-  guest: TestClient,
-  steps_per_day: Int = 5,
-  guest_extra_steps_per_day: Int = 0,
-  by_host: [Text] = plain_room,
-  by_guest: [Text] = plain_room,
-) -> Text {
-  (width, height) = size_of(by_host)
-  terms = Terms { width, height, steps_per_day, guest_extra_steps_per_day }
-  duel = pair_up(host, guest, json.encode(terms))
-  expect submit(host, duel, by_host).status() == 200
-  expect submit(guest, duel, by_guest).text_at("status") == "racing"
-  duel
-}
 
 test "a duel is started once for each idempotency key, even across a crash" with scenarios {
   with_server(() => {
@@ -313,15 +262,6 @@ test "the child can have extra steps each day, and be given more" with scenarios
   })
 }
 
-fn expect_steps_left(player: TestClient, duel: Str, left: Int) {
-  expect player.get(duel).int_at("race.steps_left") == left
-  expect player.get("/duels").int_at("duels.0.race.steps_left") == left
-}
-
-fn expect_conflict(reply: Reply, code: Str) {
-  expect reply.status() == 409 and reply.text_at("error") == code
-}
-
 test "the steps that are shown stop at the quota, which doesn't end the race" with scenarios {
   with_server(() => {
     (host, guest) = (sign_up("ann"), sign_up("bo"))
@@ -508,23 +448,6 @@ test "Bo can't tell which maze Ann has built, except by walking into the differe
   )
 }
 
-// Every draw takes the same choice.
-data FixedChoice { choice: Size }
-
-FixedChoice is Random {
-  fn below(self, n: Int) -> Int { @choice % n }
-  forward bytes
-}
-
-// With a `choice` of 0, each explorer starts on the first square that's allowed.
-fn with_fixed_draws(choice: Size, scenario: fn()) {
-  scenarios.run(() => {
-    with Random = FixedChoice { choice } { main() }
-  }, scenario)
-}
-
-fn with_first_starts(scenario: fn()) { with_fixed_draws(0, scenario) }
-
 // Other steps would tell these mazes apart, so the scene has all that Bo takes.
 test "Bo can't tell where he is, or anything else that he hasn't felt" with scenarios {
   set_time_limit(5m)
@@ -595,28 +518,6 @@ test "nobody else can tell that Ann has a duel, without its invitation" with sce
     },
     except: ["POST /invitations/accept"],
   )
-}
-
-data SampleRequest { method: Text, route: Text, body: Text = "" }
-
-// A request for each route under /duels/:id, which would work for a player at the right stage.
-fn duel_requests() -> List<SampleRequest> {
-  [
-    SampleRequest { method: "GET", route: "/duels/:id" },
-    SampleRequest { method: "GET", route: "/duels/:id/notebook" },
-    SampleRequest { method: "GET", route: "/duels/:id/watch" },
-    SampleRequest { method: "GET", route: "/duels/:id/reveal" },
-    SampleRequest { method: "PUT", route: "/duels/:id/maze", body: maze_body(plain_room) },
-    SampleRequest { method: "POST", route: "/duels/:id/steps", body: `{"steps":["north"]}` },
-    SampleRequest { method: "POST", route: "/duels/:id/gifts", body: `{"steps":1}` },
-    SampleRequest { method: "POST", route: "/duels/:id/give-up" },
-    SampleRequest { method: "DELETE", route: "/duels/:id" },
-  ]
-}
-
-// This request from this client, about the duel that has this path.
-fn SampleRequest.call(self, client: TestClient, duel: Str) -> Call {
-  client.new_request(@method, @route.replace("/duels/:id", duel), @body)
 }
 
 test "to a stranger, or a player who has left, a duel is like one that doesn't exist"
@@ -808,50 +709,6 @@ test "no sequence of requests breaks a rule" (seed: request_search.Seed) with sc
   request_search.run(with_server, seed, set_up_customer)
 }
 
-const out_of_the_hall = "nnwwwsseee"
-
-// Runs a scene on a race in which the guest explores `cave`, and the host explores the open hall.
-// The guest starts on the square at (column, row) if one is given, and otherwise at random.
-fn with_cave_race(
-  cave: [Text],
-  start_on: (Int, Int)? = none,
-  steps_per_day: Int = 20,
-  scene: fn(TestClient, TestClient, Text),
-) {
-  if start_on is some(square) {
-    with_fixed_draws(draw_for(cave, square), () => play_cave_race(cave, steps_per_day, scene))
-  } else {
-    with_server(() => play_cave_race(cave, steps_per_day, scene))
-  }
-}
-
-fn play_cave_race(cave: [Text], steps_per_day: Int, scene: fn(TestClient, TestClient, Text)) {
-  (host, guest) = (sign_up("ann"), sign_up("bo"))
-  scene(host, guest, start_race(host, guest, steps_per_day, by_host: cave, by_guest: open_hall))
-}
-
-// The server draws a start from the squares that aren't a stream or the treasure, row by row.
-fn draw_for(maze: [Text], square: (Int, Int)) -> Size {
-  var starts = List<(Int, Int)>()
-  for spot, it in plan_of(maze).squares {
-    if it.tile is :stream(_) | :landmark(:treasure) { continue }
-    starts.push((spot.column + 1, spot.row + 1))
-  }
-
-  starts.find(square) else panic("nobody starts on that square")
-}
-
-fn give_up(player: TestClient, duel: Str) -> Reply { player.post("{duel}/give-up", "") }
-
-fn give_a_step(giver: TestClient, duel: Str) -> Reply { giver.post("{duel}/gifts", `{"steps":1}`) }
-
-fn outcome_for(player: TestClient, duel: Str) -> Text { player.get(duel).text_at("race.outcome") }
-
-// Whether the player has given up, and whether their rival has.
-fn who_gave_up(reply: Reply) -> Text {
-  "{reply.json_at("race.gave_up")} {reply.json_at("race.rival_gave_up")}"
-}
-
 test "one who gives up can still give steps, and their rival wins by getting out" with scenarios {
   with_cave_race(river_cave, (host, guest, duel) => {
     expect who_gave_up(walk(guest, duel, "nns")) == "false false"
@@ -911,28 +768,12 @@ test "when one gives up as both get out, just one of that player's requests coun
   })
 }
 
-fn square_at(report: Reply, path: Str) -> (Int, Int) {
-  (report.int_at("{path}.column"), report.int_at("{path}.row"))
-}
-
 fn positions(report: Reply) -> List<(Int, Int)> {
   List.filled_by(report.int_at("journal.size"), i => square_at(report, "journal.{i}.position"))
 }
 
-// Each fragment's number and origin.
-fn origins(report: Reply) -> List<(Int, (Int, Int))> {
-  List.filled_by(report.int_at("fragments.size"), i => {
-    (report.int_at("fragments.{i}.number"), square_at(report, "fragments.{i}.origin"))
-  })
-}
-
 fn expect_drawing(report: Reply, lines: [Text]) {
   expect report.json_at("drawing") == json.encode(lines)
-}
-
-// The report is of a walk through this maze, whatever marks it has.
-fn expect_maze(report: Reply, lines: [Text]) {
-  expect report.json_at("drawing").replace("@", " ").replace(".", " ") == json.encode(lines)
 }
 
 test "a builder watches their rival from the start to the way out" with scenarios {
@@ -1129,16 +970,6 @@ test "whatever fails, nobody takes a step in a maze that they've seen" with scen
       expect ann.get("{duel}/reveal").body == seen.body
     }
   })
-}
-
-// Which steps in this list were known rides, counting from 0.
-fn known_rides(reply: Reply, list: Str) -> List<Int> {
-  var known = List<Int>()
-  for i in 0..reply.int_at("{list}.size") {
-    if json.decode<Bool>(reply.json_at("{list}.{i}.known_ride")) { known.push(i) }
-  }
-
-  known
 }
 
 // Each fragment's number, and where the explorer is in it.
@@ -1357,21 +1188,7 @@ fn with_join_code(code: Str, scenario: fn()) {
   scenarios.run(main, settings: ["JOIN_CODE={code}"], scenario)
 }
 
-fn credentials(name: Str) -> json.Writer {
-  json.object().put("name", name).put("password", "{name} password")
-}
-
-fn login_body(name: Str) -> Text { credentials(name).finish() }
-
-fn join_body(name: Str, code: Str?) -> Text {
-  var body = credentials(name)
-  if code is some(sent) { body = body.put("code", sent) }
-  body.finish()
-}
-
 fn join(name: Str, code: Str?) -> Reply { anonymous().post("/join", join_body(name, code)) }
-
-fn can_log_in(name: Str) -> Bool { anonymous().post("/login", login_body(name)).status() == 200 }
 
 fn is_wrong_code(reply: Reply) -> Bool {
   reply.status() == 403 and reply.text_at("error") == "wrong_code"

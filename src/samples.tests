@@ -17,7 +17,7 @@ pub const river_cave: List<Text> = [
   "+---+---+---+---+",
 ]
 
-// It's the size of the river cave. From any start, "nnwwwsseee" gets out.
+// It's the size of the river cave. From any start, `out_of_the_hall` gets out.
 pub const open_hall: List<Text> = [
   "+---+---+---+---+",
   "| T             |",
@@ -27,6 +27,8 @@ pub const open_hall: List<Text> = [
   "|             X |",
   "+---+---+---+---+",
 ]
+
+pub const out_of_the_hall = "nnwwwsseee"
 
 // It's the size of the river cave. One stream has two squares, and the other ends at the exit.
 pub const bell_hall: List<Text> = [
