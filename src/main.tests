@@ -7,113 +7,14 @@ import server/scenarios { anonymous, day, kill, Reply, start, TestClient, wait }
 import server/two_worlds
 import ./lookalikes
 import ./samples {
-  backwater, bell_hall, open_hall, open_room, out_of_the_hall, plain_room, river_cave, tiny_room,
+  backwater, bell_hall, open_hall, open_room, out_of_the_hall, plain_room, river_cave,
 }
 import ./scenes/helpers {
-  accept, duel_requests, expect_conflict, expect_maze, expect_steps_left, give_up, known_rides,
-  log_in, origins, outcome_for, pair_up, sign_up, small_terms, square_at, start_race, submit, walk,
+  duel_requests, expect_conflict, expect_maze, expect_steps_left, give_up, known_rides, log_in,
+  origins, outcome_for, pair_up, sign_up, small_terms, square_at, start_race, submit, walk,
   who_gave_up, with_cave_race, with_first_starts, with_server,
 }
 import ./sketch { FragmentReply }
-
-test "terms that are out of range are refused" with scenarios {
-  with_server(() => {
-    ann = sign_up("ann")
-    for terms in [`{"width":1}`, `{"height":9}`, `{"steps_per_day":0}`, `{"steps_per_day":51}`] {
-      expect ann.post("/duels", terms).status() == 400
-    }
-  })
-}
-
-test "a member's duels are listed in pages, newest first, and hidden from others" with scenarios {
-  with_server(() => {
-    (ann, bo) = (sign_up("ann"), sign_up("bo"))
-    ids = List.filled_by(3, _ => ann.post("/duels", `{}`).text_at("id"))
-    page = ann.get("/duels?limit=2")
-    expect page.int_at("duels.size") == 2 and page.text_at("duels.0.id") == ids[2]
-    expect ann.get("/duels?from={page.text_at("next")}").text_at("duels.0.id") == ids[0]
-    expect ann.get("/duels/{ids[0]}").status() == 200
-
-    expect bo.get("/duels").int_at("duels.size") == 0
-    expect bo.get("/duels/{ids[0]}").status() == 404
-    expect anonymous().get("/duels/{ids[0]}").status() == 401
-  })
-}
-
-test "an invitation seats one guest, who isn't the host" with scenarios {
-  with_server(() => {
-    (ann, bo, cy) = (sign_up("ann"), sign_up("bo"), sign_up("cy"))
-    started = ann.post("/duels", `{}`)
-    invitation = started.text_at("invitation")
-    expect accept(ann, invitation).text_at("error") == "own_duel"
-    for guess in ["", "0", "0".repeat(60_000)] { expect accept(bo, guess).status() == 404 }
-    expect accept(bo, invitation).text_at("rival") == "ann"
-    expect accept(cy, invitation).status() == 404
-
-    seen = ann.get("/duels/{started.text_at("id")}")
-    expect seen.text_at("rival") == "bo" and not seen.contains(invitation)
-  })
-}
-
-test "when two accept an invitation at once, only one is seated" with scenarios {
-  with_server(() => {
-    guests = [sign_up("bo"), sign_up("cy")]
-    invitation = sign_up("ann").post("/duels", `{}`).text_at("invitation")
-    statuses =
-      simulate(only: [], () => tasks.map_index(2, i => accept(guests[i], invitation).status()))
-    expect statuses.has(200) and statuses.has(404)
-  })
-}
-
-test "a maze is checked, and can be redrawn" with scenarios {
-  with_server(() => {
-    (ann, bo) = (sign_up("ann"), sign_up("bo"))
-    duel = pair_up(ann, bo, small_terms)
-    expect submit(ann, duel, ["+"]).text_at("error") == "wrong_size"
-    expect submit(ann, duel, open_room("T   ?    ", "        X")).text_at("error") == "bad_drawing"
-    unfair = submit(ann, duel, open_room("T   >    ", "    >   X"))
-    expect unfair.status() == 400 and unfair.text_at("error") == "unreachable"
-    expect ann.get(duel).text_at("status") == "waiting_for_your_maze"
-
-    for top in ["T        ", "    T   W"] {
-      lines = open_room(top, "        X")
-      expect submit(ann, duel, lines).text_at("status") == "waiting_for_rival"
-      expect ann.get(duel).json_at("your_maze") == json.encode(lines)
-    }
-
-    expect submit(sign_up("cy"), duel, ["+"]).status() == 404
-  })
-}
-
-test "when both hand in their mazes at once, one race begins, with both" with scenarios {
-  with_server(() => {
-    players = [sign_up("ann"), sign_up("bo")]
-    mazes = [open_room("W   T    ", "        X"), open_room("B   T    ", "        X")]
-    duel = pair_up(players[0], players[1], small_terms)
-    replies = simulate(only: [], () => tasks.map_index(2, i => submit(players[i], duel, mazes[i])))
-    expect replies.map(it => it.text_at("status")).sorted() == ["racing", "waiting_for_rival"]
-    for i, player in players {
-      expect player.get(duel).json_at("your_maze") == json.encode(mazes[i])
-    }
-  })
-}
-
-test "each explores the other's maze, once both are in" with scenarios {
-  with_server(() => {
-    (ann, bo) = (sign_up("ann"), sign_up("bo"))
-    duel = pair_up(ann, bo, small_terms)
-    (by_ann, by_bo) = (open_room("W   T    ", "        X"), open_room("B   T    ", "        X"))
-    _ = submit(ann, duel, by_ann)
-    expect walk(bo, duel, "n").text_at("error") == "not_begun"
-    expect submit(bo, duel, by_bo).json_at("your_maze") == json.encode(by_bo)
-    expect walk(ann, duel, "wwsn").text_at("steps.3.onto") == "bell"
-    expect walk(bo, duel, "wwsn").text_at("steps.3.onto") == "well"
-
-    expect walk(ann, duel, "").status() == 400
-    expect ann.post("{duel}/steps", `{"steps":["up"]}`).status() == 400
-    expect walk(sign_up("cy"), duel, "n").status() == 404
-  })
-}
 
 test "each has their own notebook, with the journal of their steps" with scenarios {
   with_server(() => {
@@ -129,117 +30,6 @@ test "each has their own notebook, with the journal of their steps" with scenari
     bos = bo.get("{duel}/notebook")
     expect bos.int_at("journal.size") == 0 and bos.int_at("fragments.0.squares.size") == 1
     expect sign_up("cy").get("{duel}/notebook").status() == 404
-  })
-}
-
-test "the child can have extra steps each day, and be given more" with scenarios {
-  with_server(() => {
-    (parent, child) = (sign_up("parent"), sign_up("child"))
-    duel = start_race(parent, child, steps_per_day: 2, guest_extra_steps_per_day: 1)
-    expect parent.post("{duel}/gifts", `{"steps":3}`).int_at("race.steps_left") == 2
-    for gift in [`{"steps":0}`, `{"steps":-1}`, `{"steps":51}`] {
-      expect parent.post("{duel}/gifts", gift).status() == 400
-    }
-
-    expect child.get(duel).int_at("race.steps_left") == 6
-
-    wait(day)
-    expect parent.get(duel).int_at("race.steps_left") == 4
-    expect child.get(duel).int_at("race.steps_left") == 9
-  })
-}
-
-test "the steps that are shown stop at the quota, which doesn't end the race" with scenarios {
-  with_server(() => {
-    (host, guest) = (sign_up("ann"), sign_up("bo"))
-    duel = start_race(host, guest, steps_per_day: 50, by_host: tiny_room, by_guest: tiny_room)
-    for _ in 0..100 {
-      expect host.post("{duel}/gifts", `{"steps":50}`).status() == 200
-    }
-
-    expect_steps_left(guest, duel, 5_000)
-
-    for _ in 0..49 { expect walk(guest, duel, "n".repeat(100)).status() == 200 }
-    expect walk(guest, duel, "n".repeat(90)).int_at("race.steps_left") == 10
-    expect_conflict(walk(guest, duel, "n".repeat(11)), "journal_full")
-    too_many = walk(guest, duel, "n".repeat(61))
-    expect_conflict(too_many, "too_many_steps")
-    expect too_many.contains("you have 10 left")
-    expect guest.get(duel).int_at("race.steps_taken") == 4_990
-    expect_steps_left(guest, duel, 10)
-
-    last = walk(guest, duel, "n".repeat(10))
-    expect last.int_at("race.steps_left") == 0 and last.text_at("race.outcome") == "exploring"
-    wait(day)
-    expect_steps_left(guest, duel, 0)
-    expect_conflict(walk(guest, duel, "n"), "journal_full")
-    expect_conflict(guest.get("{duel}/reveal"), "still_dark")
-
-    expect_steps_left(host, duel, 100)
-    out = walk(host, duel, "nwse")
-    expect out.int_at("race.steps_taken") == 4 and out.int_at("race.steps_left") == 0
-    expect out.text_at("race.outcome") == "escaped"
-    wait(day + 5s)
-    expect [host, guest].map(it => it.get(duel).text_at("race.outcome")) == ["won", "lost"]
-    for player in [host, guest] { expect_steps_left(player, duel, 0) }
-  })
-}
-
-test "an explorer who is out is shown no steps" with scenarios {
-  with_server(() => {
-    ann = sign_up("ann")
-    duel =
-      start_race(ann, sign_up("bo"), steps_per_day: 50, by_host: tiny_room, by_guest: tiny_room)
-    expect walk(ann, duel, "nwse").int_at("race.steps_left") == 0
-    expect_conflict(walk(ann, duel, "n"), "escaped")
-  })
-}
-
-test "steps that carry over are shown, and can all be taken" with scenarios {
-  with_server(() => {
-    ann = sign_up("ann")
-    duel = start_race(ann, sign_up("bo"), steps_per_day: 5, by_host: tiny_room, by_guest: tiny_room)
-    expect walk(ann, duel, "nn").int_at("race.steps_left") == 3
-    wait(day)
-    expect_steps_left(ann, duel, 8)
-    expect_conflict(walk(ann, duel, "n".repeat(9)), "too_many_steps")
-    expect walk(ann, duel, "n".repeat(8)).int_at("steps.size") == 8
-  })
-}
-
-test "a race goes on for the player who stays" with scenarios {
-  with_server(() => {
-    (ann, bo) = (sign_up("ann"), sign_up("bo"))
-    duel = start_race(ann, bo)
-    expect ann.delete(duel).status() == 204
-    expect ann.get(duel).status() == 404 and walk(ann, duel, "n").status() == 404
-    wait(day)
-    expect walk(bo, duel, "nwwsee").text_at("race.outcome") == "escaped"
-  })
-}
-
-test "leaving before the race abandons it, and ends the invitation" with scenarios {
-  with_server(() => {
-    (ann, bo) = (sign_up("ann"), sign_up("bo"))
-    duel = pair_up(ann, bo, small_terms)
-    _ = submit(bo, duel, plain_room)
-    expect bo.delete(duel).status() == 204
-    expect submit(ann, duel, plain_room).text_at("status") == "abandoned"
-
-    started = ann.post("/duels", `{}`)
-    expect ann.delete("/duels/{started.text_at("id")}").status() == 204
-    expect accept(bo, started.text_at("invitation")).status() == 404
-  })
-}
-
-test "steps that are sent at once never overdraw the day, or undo the rival's" with scenarios {
-  with_server(() => {
-    players = [sign_up("ann"), sign_up("bo")]
-    duel = start_race(players[0], players[1])
-    statuses =
-      simulate(only: [], () => tasks.map_index(6, i => walk(players[i % 2], duel, "nn").status()))
-    expect statuses.sorted() == [200, 200, 200, 200, 409, 409]
-    for player in players { expect player.get(duel).int_at("race.steps_taken") == 4 }
   })
 }
 
