@@ -190,6 +190,11 @@ pub fn square_at(report: Reply, path: Str) -> (Int, Int) {
   (report.int_at("{path}.column"), report.int_at("{path}.row"))
 }
 
+// Where each step in a report ended.
+pub fn positions(report: Reply) -> List<(Int, Int)> {
+  List.filled_by(report.int_at("journal.size"), i => square_at(report, "journal.{i}.position"))
+}
+
 // Each fragment's number and origin.
 pub fn origins(report: Reply) -> List<(Int, (Int, Int))> {
   List.filled_by(report.int_at("fragments.size"), i => {
