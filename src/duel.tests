@@ -3,7 +3,7 @@ import ./samples { maze_of, open_room }
 
 test "each start is as likely as any other, whichever one the rival gets" {
   // No two squares feel alike, so the first mark in a notebook says where its explorer began.
-  maze = maze_of(open_room("T   >   B", "    W   X"))
+  maze = maze_of(open_room(["T>B", ".WX"]))
   var counts = Map<List<Fact>, Int>()
   for _ in 0..1_600 {
     var duel = Duel(Terms { width: 3, height: 2 }, Player { id: "ann", name: "ann" }, "code")

@@ -24,22 +24,22 @@ test "trapdoors work both ways" {
 }
 
 test "a stream that ends on a trapdoor drops the explorer through it" {
-  expect layout_of(open_room("T   >   1", "1       X")).after_step(at(0, 0), :east) == at(0, 1)
+  expect layout_of(open_room(["T>1", "1.X"])).after_step(at(0, 0), :east) == at(0, 1)
 }
 
-fn refusal(top: Str, bottom: Str) -> Text {
-  _ = layout_of(open_room(top, bottom)) catch e { return e.public_message() }
+fn refusal(rows: [Str]) -> Text {
+  _ = layout_of(open_room(rows)) catch e { return e.public_message() }
   "accepted"
 }
 
 test "a plan that makes no sense is refused, with the square at fault" {
-  expect refusal("T   >   >", "        X") == "At column 3, row 1: this stream flows into a wall."
-  expect refusal("T   >   <", "        X") == "At column 2, row 1: this stream flows in a circle."
-  expect refusal("T   W    ", "W       X") == "At column 2, row 1: a maze can have only one well."
+  expect refusal(["T>>", "..X"]) == "At column 3, row 1: this stream flows into a wall."
+  expect refusal(["T><", "..X"]) == "At column 2, row 1: this stream flows in a circle."
+  expect refusal(["TW.", "W.X"]) == "At column 2, row 1: a maze can have only one well."
 
   unpaired = "At column 2, row 1: this trapdoor needs exactly one other with its number."
-  expect refusal("T   1   2", "        X") == unpaired
-  expect refusal("T   1   1", "1       X") == unpaired
+  expect refusal(["T12", "..X"]) == unpaired
+  expect refusal(["T11", "1.X"]) == unpaired
 }
 
 test "every step ends where the plain rule says" (seed: u64) {

@@ -1,5 +1,6 @@
 // Mazes that all feel the same to an explorer who starts on the first floor square and takes one
 // walk. Each hides something different from the original.
+import ./samples { open_room }
 
 pub const terms = `{"width":5,"height":4,"steps_per_day":10}`
 
@@ -9,17 +10,17 @@ pub const terms = `{"width":5,"height":4,"steps_per_day":10}`
 // finds the bell again, which joins two fragments.
 pub const steps = "neweewwsn"
 
-pub fn original() -> List<Text> { hall([".>W1.", "..v..", "1B2.T", ".2..X"]) }
+pub fn original() -> List<Text> { open_room([".>W1.", "..v..", "1B2.T", ".2..X"]) }
 
 pub type Secret = trapdoor_numbers | trapdoor_links | ride_length | ride_bends | goals | position
 
 pub fn with_other(secret: Secret) -> List<Text> {
   match secret {
-    :trapdoor_numbers => hall([".>W7.", "..v..", "7B1.T", ".1..X"])
-    :trapdoor_links => hall([".>W1.", "1Bv..", ".22.T", "....X"])
-    :ride_length => hall([".>>W1", "...v.", "1B.vT", ".2.2X"])
-    :ride_bends => hall([".>v..", ".>W1.", "1Bv.T", ".2>2X"])
-    :goals => hall([".>W1X", ".Tv..", "1B2.3", "M2.3."])
+    :trapdoor_numbers => open_room([".>W7.", "..v..", "7B1.T", ".1..X"])
+    :trapdoor_links => open_room([".>W1.", "1Bv..", ".22.T", "....X"])
+    :ride_length => open_room([".>>W1", "...v.", "1B.vT", ".2.2X"])
+    :ride_bends => open_room([".>v..", ".>W1.", "1Bv.T", ".2>2X"])
+    :goals => open_room([".>W1X", ".Tv..", "1B2.3", "M2.3."])
     :position => [
       "+---+---+---+---+---+",
       "| v   <   <   <   < |",
@@ -32,16 +33,4 @@ pub fn with_other(secret: Secret) -> List<Text> {
       "+---+---+---+---+---+",
     ]
   }
-}
-
-// Draws a maze that has no inner walls, from a character for each square. A dot is floor.
-fn hall(rows: [Str]) -> List<Text> {
-  outer_wall = "+" + "---+".repeat(5)
-  var lines: List<Text> = [outer_wall]
-  for at, row in rows {
-    lines.push("| {row.replace(".", " ").char_list().map(symbol => "{symbol}").join("   ")} |")
-    lines.push(if at == rows.size - 1 { outer_wall } else { "+" + "   +".repeat(5) })
-  }
-
-  lines
 }

@@ -12,7 +12,7 @@ import ./scenes/helpers {
 // Creates one family, with a duel at each stage.
 fn set_up_customer(name: Str) -> Customer {
   (parent, child, spare) = (sign_up(name), sign_up("little{name}"), log_in(name))
-  _ = submit(parent, pair_up(parent, child, small_terms), open_room("1   >   X", "T   W   1"))
+  _ = submit(parent, pair_up(parent, child, small_terms), open_room(["1>X", "TW1"]))
   race = start_race(parent, child)
   _ = walk(child, race, "nww")
   _ = parent.post("{race}/gifts", `{"steps":3}`)

@@ -9,8 +9,8 @@ fn verdict(lines: [Text]) -> Text {
 
 test "a maze needs a treasure and an exit" {
   expect verdict(river_cave) == "accepted"
-  expect verdict(open_room("T        ", "         ")) == "The maze has no exit."
-  expect verdict(open_room("X        ", "         ")) == "The maze has no treasure."
+  expect verdict(open_room(["T..", "..."])) == "The maze has no exit."
+  expect verdict(open_room(["X..", "..."])) == "The maze has no treasure."
 }
 
 test "a square that's walled in is refused, since an explorer could start there" {
@@ -19,11 +19,11 @@ test "a square that's walled in is refused, since an explorer could start there"
 }
 
 test "a stream with no way back is refused" {
-  expect verdict(open_room("T   >    ", "    >   X"))
+  expect verdict(open_room(["T>.", ".>X"]))
     == "At column 3, row 1: an explorer here could never reach the treasure."
-  expect verdict(open_room("X   >    ", "    >   T"))
+  expect verdict(open_room(["X>.", ".>T"]))
     == "At column 3, row 1: an explorer here could never reach the exit."
-  expect verdict(open_room("T   >    ", "    <   X")) == "accepted"
+  expect verdict(open_room(["T>.", ".<X"])) == "accepted"
 }
 
 test "a trapdoor into a closed cell is refused" {

@@ -163,7 +163,7 @@ test "a race that has been rewritten doesn't follow" {
   var after = copy before
   side = each(Side.all)
   match each(0..6) {
-    0 => after.explorers.of(side).maze = maze_of(samples.open_room("T        ", "        X"))
+    0 => after.explorers.of(side).maze = maze_of(samples.open_room(["T..", "..X"]))
     1 => after.explorers.of(side).start = Spot { column: 1, row: 1 }
     2 => after.explorers.of(side).steps[0] = :south
     3 => after.explorers.guest.escaped_on = 1

@@ -53,10 +53,10 @@ pub const backwater: List<Text> = [
 ]
 
 // From any start, "nww" fetches the treasure, and then "see" gets out.
-pub const plain_room: List<Text> = open_room("T        ", "        X")
+pub const plain_room: List<Text> = open_room(["T..", "..X"])
 
 // From any start, "nwse" gets out on its last step.
-pub const tiny_room: List<Text> = ["+---+---+", "| T     |", "+   +   +", "|     X |", "+---+---+"]
+pub const tiny_room: List<Text> = open_room(["T.", ".X"])
 
 // A drawing's width and height, in squares.
 pub fn size_of(lines: [Text]) -> (Length, Length) { (lines[0].size / 4, lines.size / 2) }
@@ -70,9 +70,17 @@ pub fn layout_of(lines: [Text]) -> Layout { Layout(plan_of(lines)) }
 
 pub fn maze_of(lines: [Text]) -> Maze { Maze(layout_of(lines)) }
 
-// A maze of three squares by two, with no inner walls.
-pub fn open_room(top: Str, bottom: Str) -> List<Text> {
-  ["+---+---+---+", "| {top} |", "+   +   +   +", "| {bottom} |", "+---+---+---+"]
+// Draws a maze that has no inner walls, from a character for each square. A dot is floor.
+pub fn open_room(rows: [Str]) -> List<Text> {
+  width = rows[0].size
+  outer_wall = "+" + "---+".repeat(width)
+  var lines: List<Text> = [outer_wall]
+  for at, row in rows {
+    lines.push("| {row.replace(".", " ").char_list().map(symbol => "{symbol}").join("   ")} |")
+    lines.push(if at == rows.size - 1 { outer_wall } else { "+" + "   +".repeat(width) })
+  }
+
+  lines
 }
 
 // Returns a plan with a treasure and an exit, which may or may not be a fair maze.

@@ -20,7 +20,7 @@ test "a walk is told as a story" {
 }
 
 test "the treasure is taken once, and a join and an escape are announced" {
-  told = replies(open_room("T   >   1", "1       X"), Spot { column: 0, row: 1 }, "nens")
+  told = replies(open_room(["T>1", "1.X"]), Spot { column: 0, row: 1 }, "nens")
   expect json.encode(told[1])
     .starts_with(`{"step":"east","felt":"swept","current":"east","onto":"trapdoor",`)
   expect told[1].story.ends_with("pulls you east, and drops you through a trapdoor.")

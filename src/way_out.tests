@@ -16,8 +16,8 @@ test "the way out goes by the treasure, and takes streams and trapdoors as they 
 }
 
 test "starting on the exit is no help, and starting on a trapdoor doesn't spring it" {
-  expect steps_from(open_room("T        ", "        X"), 3, 2) == 6
-  expect steps_from(open_room("T   1    ", "X       1"), 3, 2) == 4
+  expect steps_from(open_room(["T..", "..X"]), 3, 2) == 6
+  expect steps_from(open_room(["T1.", "X.1"]), 3, 2) == 4
 }
 
 test "an explorer who is out has no steps to go" {

@@ -61,13 +61,13 @@ test "a maze is checked, and can be redrawn" {
     (ann, bo) = (sign_up("ann"), sign_up("bo"))
     duel = pair_up(ann, bo, small_terms)
     expect submit(ann, duel, ["+"]).text_at("error") == "wrong_size"
-    expect submit(ann, duel, open_room("T   ?    ", "        X")).text_at("error") == "bad_drawing"
-    unfair = submit(ann, duel, open_room("T   >    ", "    >   X"))
+    expect submit(ann, duel, open_room(["T?.", "..X"])).text_at("error") == "bad_drawing"
+    unfair = submit(ann, duel, open_room(["T>.", ".>X"]))
     expect unfair.status() == 400 and unfair.text_at("error") == "unreachable"
     expect ann.get(duel).text_at("status") == "waiting_for_your_maze"
 
-    for top in ["T        ", "    T   W"] {
-      lines = open_room(top, "        X")
+    for top in ["T..", ".TW"] {
+      lines = open_room([top, "..X"])
       expect submit(ann, duel, lines).text_at("status") == "waiting_for_rival"
       expect ann.get(duel).json_at("your_maze") == json.encode(lines)
     }
@@ -79,7 +79,7 @@ test "a maze is checked, and can be redrawn" {
 test "when both hand in their mazes at once, one race begins, with both" {
   with_server(() => {
     players = [sign_up("ann"), sign_up("bo")]
-    mazes = [open_room("W   T    ", "        X"), open_room("B   T    ", "        X")]
+    mazes = [open_room(["WT.", "..X"]), open_room(["BT.", "..X"])]
     duel = pair_up(players[0], players[1], small_terms)
     replies = simulate(only: [], () => tasks.map_index(2, i => submit(players[i], duel, mazes[i])))
     expect replies.map(it => it.text_at("status")).sorted() == ["racing", "waiting_for_rival"]
@@ -93,7 +93,7 @@ test "each explores the other's maze, once both are in" {
   with_server(() => {
     (ann, bo) = (sign_up("ann"), sign_up("bo"))
     duel = pair_up(ann, bo, small_terms)
-    (by_ann, by_bo) = (open_room("W   T    ", "        X"), open_room("B   T    ", "        X"))
+    (by_ann, by_bo) = (open_room(["WT.", "..X"]), open_room(["BT.", "..X"]))
     _ = submit(ann, duel, by_ann)
     expect walk(bo, duel, "n").text_at("error") == "not_begun"
     expect submit(bo, duel, by_bo).json_at("your_maze") == json.encode(by_bo)

@@ -129,7 +129,7 @@ test "however late any write of the game is retried, it isn't done again" {
   with_server(() => {
     ann = sign_up("ann")
     (writes, building) = write_with_keys(ann, sign_up("bo"))
-    expect submit(ann, building, open_room("T       W", "        X")).status() == 200
+    expect submit(ann, building, open_room(["T.W", "..X"])).status() == 200
     saved = scenarios.stored_rows("duels")
 
     delay = each(1h, 26h, day * 7, day * 30 - 1m, day * 30 + 1m)

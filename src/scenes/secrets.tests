@@ -2,13 +2,22 @@
 import server/scenarios { anonymous }
 import server/two_worlds
 import ../lookalikes
-import ../samples { open_room, plain_room }
+import ../samples { plain_room }
 import ./helpers {
   duel_requests, give_up, known_rides, pair_up, sign_up, small_terms, start_race, submit, walk,
   with_first_starts, with_server,
 }
 
 with scenarios
+
+// The plain room, with one wall added.
+const walled_room: List<Text> = [
+  "+---+---+---+",
+  "| T |       |",
+  "+   +   +   +",
+  "|         X |",
+  "+---+---+---+",
+]
 
 // The two mazes differ only in the wall between the first two columns, and Bo only walks south.
 test "Bo can't tell which maze Ann has built, except by walking into the difference" {
@@ -21,7 +30,7 @@ test "Bo can't tell which maze Ann has built, except by walking into the differe
         owner: ann,
         outsiders: [bo, anonymous()],
         () => submit(ann, duel, plain_room),
-        () => submit(ann, duel, open_room("T |      ", "        X")),
+        () => submit(ann, duel, walled_room),
       )
 
       _ = submit(bo, duel, plain_room)
