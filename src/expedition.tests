@@ -1,13 +1,6 @@
 import random
 import ./grid { Landmark }
-import ./samples { layout_of, plain_step, random_maze, river_cave, steps_of }
-
-// Starts just south of the treasure.
-fn explore_cave(letters: Str) -> Expedition {
-  var expedition = Expedition(layout_of(river_cave), Spot { column: 0, row: 1 })
-  for direction in steps_of(letters) { expedition.step(direction) }
-  expedition
-}
+import ./samples { explore_cave, plain_step, random_maze, random_start }
 
 test "an explorer feels walls, landmarks, streams and trapdoors" {
   expect explore_cave("wnessww").journal.map(entry => entry.feeling) == [
@@ -102,8 +95,7 @@ test "the notebook has all that was felt and no more, and joins whenever a landm
   var rng = random.new(2), joins = 0, known_rides = 0, pushed_back = 0
   for _ in 0..250 {
     layout = random_maze(edit rng).layout
-    start = rng.choice(layout.plan.squares.keys().filter(spot => layout.plan.is_dry(spot)))
-      else panic("no dry land")
+    start = random_start(edit rng, layout.plan)
     var expedition = Expedition(layout, start), model = Model {}
     model.touch(layout.plan, start)
     var origins: List<Spot> = [start]

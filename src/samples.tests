@@ -1,6 +1,7 @@
-// Mazes for the tests.
+// Mazes for the tests, and walks through them.
 import random
 import ./drawing
+import ./expedition { Expedition }
 import ./grid { Direction, Landmark, Length, Spot }
 import ./layout { Layout }
 import ./maze { Maze }
@@ -153,4 +154,20 @@ pub fn random_maze(edit rng: random.Rng) -> Maze {
   loop {
     return Maze(Layout(random_plan(edit rng))) catch _ { continue }
   }
+}
+
+// Any square that isn't a stream, even the treasure's.
+pub fn random_start(edit rng: random.Rng, plan: Plan) -> Spot {
+  rng.choice(plan.squares.keys().filter(spot => plan.is_dry(spot))) else panic("no dry land")
+}
+
+pub fn explore(layout: Layout, start: Spot, steps: [Direction]) -> Expedition {
+  var expedition = Expedition(layout, start)
+  for direction in steps { expedition.step(direction) }
+  expedition
+}
+
+// Walks through the river cave, starting just south of the treasure.
+pub fn explore_cave(letters: Str) -> Expedition {
+  explore(layout_of(river_cave), Spot { column: 0, row: 1 }, steps_of(letters))
 }

@@ -1,30 +1,33 @@
 import random
 import ./drawing
 import ./expedition { Expedition }
-import ./grid { Landmark, Spot }
+import ./grid { Landmark }
+import ./layout { Layout }
 import ./notebook { Fact }
-import ./samples { layout_of, random_maze, river_cave, steps_of }
+import ./samples { explore, explore_cave, random_maze, random_start }
 
-// Starts just south of the treasure.
-fn explore_cave(letters: Str) -> List<FragmentReply> {
-  var expedition = Expedition(layout_of(river_cave), Spot { column: 0, row: 1 })
-  for direction in steps_of(letters) { expedition.step(direction) }
-  fragment_replies(expedition.notebook)
+fn cave_fragments(letters: Str) -> List<FragmentReply> {
+  fragment_replies(explore_cave(letters).notebook)
+}
+
+fn random_walk(edit rng: random.Rng, layout: Layout) -> Expedition {
+  start = random_start(edit rng, layout.plan)
+  explore(layout, start, List.filled_by(rng.below(200), _ => Direction.all[rng.below(4)]))
 }
 
 test "a new notebook has one square, and nothing about its sides" {
-  expect explore_cave("").map(it => it.sketch) == [["+...+", ":@  :", "+...+"]]
+  expect cave_fragments("").map(it => it.sketch) == [["+...+", ":@  :", "+...+"]]
 }
 
 test "a stream splits the map, and the treasure joins it again" {
-  apart = explore_cave("wnes")
+  apart = cave_fragments("wnes")
   expect apart.map(it => it.number) == [1, 2] and apart[0].you_are_at is none
   expect apart[0].sketch == ["+...+...+", ": T   > :", "+   +...+", "|   : ? :", "+...+...+"]
   expect apart[1].sketch == ["+...+", ": W :", "+   +", ":@  :", "+...+"]
   expect json.encode(apart[0].squares[2])
     == `{"at":{"east":1,"south":-1},"ground":"stream","current":"east","walls":[],"openings":[]}`
 
-  joined = explore_cave("wneswnwn")
+  joined = cave_fragments("wneswnwn")
   expect joined.size == 1 and joined[0].you_are_at == Offset { south: -1 }
   expect joined[0].sketch == [
     "+...+...+...+",
@@ -58,10 +61,7 @@ fn fits_at(sketch: [Text], drawn: [Text], left: Int, top: Int) -> Bool {
 test "every sketch is a piece of the builder's drawing" (seed: u64) {
   var rng = random.new(seed)
   layout = random_maze(edit rng).layout
-  start = layout.plan.squares.keys().first_where(spot => layout.plan.is_dry(spot))
-    else panic("no dry land")
-  var expedition = Expedition(layout, start)
-  for _ in 0..rng.below(200) { expedition.step(Direction.all[rng.below(4)]) }
+  expedition = random_walk(edit rng, layout)
 
   drawn = drawing.draw(layout.plan)
   for fragment in fragment_replies(expedition.notebook) {
@@ -115,10 +115,7 @@ fn parts_shown(sketch: [Text]) -> Int {
 test "a fragment's squares and sketch show its marks, and nothing more" (seed: u64) {
   var rng = random.new(seed)
   layout = random_maze(edit rng).layout
-  start = rng.choice(layout.plan.squares.keys().filter(spot => layout.plan.is_dry(spot)))
-    else panic("no dry land")
-  var expedition = Expedition(layout, start)
-  for _ in 0..rng.below(200) { expedition.step(Direction.all[rng.below(4)]) }
+  expedition = random_walk(edit rng, layout)
 
   here = expedition.notebook.here
   for fragment in fragment_replies(expedition.notebook) {

@@ -1,7 +1,7 @@
 import random
 import ./grid { Landmark, Spot }
 import ./plan { Plan }
-import ./samples { maze_of, open_room, plain_step, random_maze, river_cave }
+import ./samples { maze_of, open_room, plain_step, random_maze, random_start, river_cave }
 
 // Its column and row count from 1.
 fn steps_from(lines: [Text], column: Int, row: Int, has_treasure: Bool = false) -> Int {
@@ -45,7 +45,7 @@ test "the fewest steps are those to the treasure, and then those from there to t
   for _ in 0..100 {
     maze = random_maze(edit rng)
     plan = maze.layout.plan
-    at = rng.choice(plan.squares.keys().filter(spot => plan.is_dry(spot))) else panic("no dry land")
+    at = random_start(edit rng, plan)
     (treasure, to_treasure) = search(plan, at, :treasure)
     to_exit = search(plan, treasure, :exit).1
     expect fewest_steps(maze, Progress { at, has_treasure: at == treasure })
