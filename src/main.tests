@@ -6,7 +6,7 @@ import server/request_search
 import server/scenarios
 import ./samples { open_room }
 import ./scenes/helpers {
-  give_up, log_in, pair_up, sign_up, small_terms, start_race, submit, walk, with_server,
+  give, give_up, log_in, pair_up, sign_up, small_terms, start_race, submit, walk, with_server,
 }
 
 // Creates one family, with a duel at each stage.
@@ -15,7 +15,7 @@ fn set_up_customer(name: Str) -> Customer {
   _ = submit(parent, pair_up(parent, child, small_terms), open_room(["1>X", "TW1"]))
   race = start_race(parent, child)
   _ = walk(child, race, "nww")
-  _ = parent.post("{race}/gifts", `{"steps":3}`)
+  _ = give(parent, race, 3)
   ended = start_race(parent, child)
   for player in [parent, child] { _ = give_up(player, ended) }
 

@@ -53,6 +53,18 @@ pub const backwater: List<Text> = [
   "+---+---+---+---+",
 ]
 
+// It's the size of the river cave. One stream winds round to the statue, and the other flows onto
+// the treasure.
+pub const whirlpool: List<Text> = [
+  "+---+---+---+---+",
+  "| M   S   v     |",
+  "+   +   +   +   +",
+  "|     ^   <   T |",
+  "+   +   +   +   +",
+  "| X           ^ |",
+  "+---+---+---+---+",
+]
+
 // From any start, "nww" fetches the treasure, and then "see" gets out.
 pub const plain_room: List<Text> = open_room(["T..", "..X"])
 

@@ -1,11 +1,18 @@
 // Starting a duel, finding a rival, handing in mazes and leaving.
 import json
 import tasks
-import server/scenarios { anonymous, day, wait }
+import server/scenarios { anonymous, day, TestClient, wait }
 import ../samples { open_room, plain_room }
 import ./helpers { accept, pair_up, sign_up, small_terms, start_race, submit, walk, with_server }
 
 with scenarios
+
+const cave_terms = `{"width":4,"height":3,"steps_per_day":50}`
+
+// Returns their ids.
+fn start_200_duels(host: TestClient) -> List<Text> {
+  List.filled_by(200, _ => host.post("/duels", cave_terms).text_at("id"))
+}
 
 test "terms that are out of range are refused" {
   with_server(() => {
@@ -28,6 +35,31 @@ test "a member's duels are listed in pages, newest first, and hidden from others
     expect bo.get("/duels").int_at("duels.size") == 0
     expect bo.get("/duels/{ids[0]}").status() == 404
     expect anonymous().get("/duels/{ids[0]}").status() == 401
+  })
+}
+
+test "a page has 20 duels unless it asks for 1 to 50" {
+  with_server(() => {
+    ann = sign_up("ann")
+    _ = start_200_duels(ann)
+    expect ann.get("/duels").int_at("duels.size") == 20
+    expect ann.get("/duels?limit=50").int_at("duels.size") == 50
+    for limit in [0, 51] { expect ann.get("/duels?limit={limit}").status() == 400 }
+  })
+}
+
+test "a member who has 200 duels has to leave one before they start or accept another" {
+  with_server(() => {
+    ann = sign_up("ann")
+    ids = start_200_duels(ann)
+    invitation = sign_up("bo").post("/duels", cave_terms).text_at("invitation")
+    for refusal in [ann.post("/duels", cave_terms), accept(ann, invitation)] {
+      expect refusal.status() == 409
+      expect refusal.text_at("message") == "You have too many duels. Leave one first."
+    }
+
+    expect ann.delete("/duels/{ids[0]}").status() == 204
+    expect accept(ann, invitation).text_at("rival") == "bo"
   })
 }
 
@@ -73,6 +105,23 @@ test "a maze is checked, and can be redrawn" {
     }
 
     expect submit(sign_up("cy"), duel, ["+"]).status() == 404
+  })
+}
+
+test "each flaw in a maze has its own code" {
+  with_server(() => {
+    ann = sign_up("ann")
+    duel = pair_up(ann, sign_up("bo"), cave_terms)
+    for (rows, code) in [
+      (["T..>", "....", "X..."], "blocked_stream"),
+      (["T><.", "....", "X..."], "circling_stream"),
+      (["T.W.", ".W..", "X..."], "repeated_landmark"),
+      (["T.1.", "....", "X..."], "unpaired_trapdoor"),
+      (["T...", "....", "...."], "missing_landmark"),
+    ] {
+      refusal = submit(ann, duel, open_room(rows))
+      expect refusal.status() == 400 and refusal.text_at("error") == code
+    }
   })
 }
 

@@ -92,8 +92,8 @@ pub fn walk(player: TestClient, duel: Str, letters: Str) -> Reply {
   )
 }
 
-pub fn give_a_step(giver: TestClient, duel: Str) -> Reply {
-  giver.post("{duel}/gifts", `{"steps":1}`)
+pub fn give(giver: TestClient, duel: Str, steps: Int) -> Reply {
+  giver.post("{duel}/gifts", json.object().put("steps", steps).finish())
 }
 
 pub fn give_up(player: TestClient, duel: Str) -> Reply { player.post("{duel}/give-up", "") }

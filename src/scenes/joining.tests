@@ -189,6 +189,19 @@ test "after ten wrong codes an address has to wait, and nothing else does" {
   })
 }
 
+test "the right code uses up no try, even with a taken name or a bad password" {
+  with_join_code(family_code, () => {
+    expect join("mum", family_code).status() == 200
+    for _ in 0..9 { expect is_wrong_code(join("cy", "a guess")) }
+    expect_conflict(join("mum", family_code), "taken")
+    short = anonymous().post("/join", "code={family_code}&name=kid&password=short", :form)
+    expect short.status() == 400 and short.text_at("error") == "bad_password"
+
+    expect is_wrong_code(join("cy", "a guess"))
+    expect join("cy", "a guess").status() == 429
+  })
+}
+
 test "of fifty guesses that are sent at once, only ten are tried" {
   with_code_and_addresses(() => {
     statuses =

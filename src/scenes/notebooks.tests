@@ -1,7 +1,7 @@
 // What a walk leaves in the notebook, and how streams and trapdoors change its fragments.
 import json
 import server/scenarios { kill, Reply, start }
-import ../samples { backwater, bell_hall, river_cave }
+import ../samples { backwater, bell_hall, river_cave, whirlpool }
 import ../sketch { FragmentReply }
 import ./helpers {
   expect_steps_left, known_rides, origins, pair_up, positions, sign_up, small_terms, start_race,
@@ -136,6 +136,25 @@ test "a stream can bring an explorer back to where they stood" {
   })
 }
 
+test "a stream that winds round to where the explorer stood doesn't push them back" {
+  with_cave_race(whirlpool, start_on: (1, 2), steps_per_day: 50, (_, guest, duel) => {
+    told = walk(guest, duel, "neee")
+    splash = "Splash! A stream to the east pulls you south, and you wash up somewhere."
+    statue = "You shake hands with a cold statue."
+    expect List.filled_by(4, i => told.text_at("steps.{i}.story")) == [
+      "You walk north. You squeeze past a giant mushroom.",
+      "You walk east. {statue}",
+      "{splash} {statue} You've been here before: two pieces of your map fit together.",
+      "{splash} {statue} You know this ride, and find your place on your map.",
+    ]
+
+    expect List.filled_by(4, i => told.json_at("steps.{i}.joined_fragments"))
+      == ["false", "false", "true", "false"]
+    expect known_rides(told, "steps") == [3]
+    expect whereabouts(guest.get("{duel}/notebook")) == ["1 at 1, -1"]
+  })
+}
+
 test "wading against a stream leaves one fragment, even across a restart" {
   with_cave_race(bell_hall, start_on: (4, 2), (host, guest, duel) => {
     var told = walk(guest, duel, "wwwww")
@@ -180,6 +199,16 @@ test "being pushed back onto a landmark joins nothing, and uses up no number" {
       == "Splash! A stream to the east pulls you west, and you wash up where you stood. Your head rings a bell."
     _ = walk(guest, duel, "n")
     expect whereabouts(guest.get("{duel}/notebook")) == ["1", "2 at 0, 0"]
+  })
+}
+
+test "being pushed back onto the treasure doesn't take it again" {
+  with_cave_race(whirlpool, start_on: (4, 1), steps_per_day: 50, (_, guest, duel) => {
+    told = walk(guest, duel, "ss")
+    expect told.text_at("steps.0.story").ends_with("The treasure is yours! Now for the exit.")
+    expect told.text_at("steps.1.onto") == "treasure"
+    expect told.text_at("steps.1.story")
+      == "Splash! A stream to the south pulls you north, and you wash up where you stood. You stub your toe on the treasure chest."
   })
 }
 

@@ -1,11 +1,12 @@
 // What an idempotency key covers, and what a retry gets.
 import tasks
 import server/scenarios { anonymous, as_user, Call, day, kill, Reply, start, TestClient, wait }
-import ../samples { open_room, plain_room }
+import ../samples { open_room, plain_room, whirlpool }
 import ../sides { Pair, Side }
 import ./helpers {
-  can_log_in, duel_requests, expect_conflict, give_up, invitation_body, join_body, login_body,
-  pair_up, SampleRequest, sign_up, small_terms, start_race, submit, walk, with_server,
+  can_log_in, duel_requests, expect_conflict, give, give_up, invitation_body, join_body, login_body,
+  pair_up, SampleRequest, sign_up, small_terms, start_race, submit, walk, with_cave_race,
+  with_server,
 }
 
 with scenarios
@@ -83,6 +84,20 @@ test "steps that are retried after a day on a plane aren't taken twice" {
     retry = walk(keyed, duel, "nn")
     expect ann.get(duel).int_at("race.steps_taken") == 2
     expect retry.body == first.body
+  })
+}
+
+test "a key is for one request, and doesn't remember a refusal" {
+  with_cave_race(whirlpool, start_on: (1, 2), steps_per_day: 50, (host, guest, duel) => {
+    keyed = guest.with_header("idempotency-key", "first")
+    expect walk(keyed, duel, "w").status() == 200
+    expect_conflict(walk(keyed, duel, "n"), "key_reused")
+    expect guest.get(duel).int_at("race.steps_taken") == 1
+
+    rekeyed = guest.with_header("idempotency-key", "second")
+    expect_conflict(walk(rekeyed, duel, "w".repeat(50)), "too_many_steps")
+    expect give(host, duel, 1).status() == 200
+    expect walk(rekeyed, duel, "w".repeat(50)).int_at("race.steps_taken") == 51
   })
 }
 

@@ -4,8 +4,8 @@ import server/two_worlds
 import ../lookalikes
 import ../samples { plain_room }
 import ./helpers {
-  duel_requests, give_up, known_rides, pair_up, sign_up, small_terms, start_race, submit, walk,
-  with_first_starts, with_server,
+  duel_requests, give, give_up, known_rides, pair_up, sign_up, small_terms, start_race, submit,
+  walk, with_first_starts, with_server,
 }
 
 with scenarios
@@ -65,7 +65,7 @@ test "Bo can't tell where he is, or anything else that he hasn't felt" {
       expect known_rides(told, "steps") == [5]
       expect walk(bo, duel, "nn").text_at("error") == "too_many_steps"
       expect submit(bo, duel, lookalikes.original()).text_at("error") == "already_begun"
-      expect bo.post("{duel}/gifts", `{"steps":1}`).status() == 200
+      expect give(bo, duel, 1).status() == 200
     },
     except: ["POST /duels/:id/steps", "POST /duels/:id/give-up"],
   )
@@ -105,7 +105,7 @@ test "nobody else can tell that Ann has a duel, without its invitation" {
       duel = "/duels/{started.text_at("id")}"
       _ = submit(bo, duel, plain_room)
       _ = walk(bo, duel, "n")
-      _ = bo.post("{duel}/gifts", `{"steps":1}`)
+      _ = give(bo, duel, 1)
       _ = give_up(bo, duel)
     },
     except: ["POST /invitations/accept"],

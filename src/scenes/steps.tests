@@ -1,8 +1,10 @@
 // How many steps a player has: by the day, by gifts and under the quota.
 import tasks
 import server/scenarios { day, wait }
-import ../samples { tiny_room }
-import ./helpers { expect_conflict, expect_steps_left, sign_up, start_race, walk, with_server }
+import ../samples { tiny_room, whirlpool }
+import ./helpers {
+  expect_conflict, expect_steps_left, give, sign_up, start_race, walk, with_cave_race, with_server,
+}
 
 with scenarios
 
@@ -22,16 +24,27 @@ test "the child can have extra steps each day, and be given more" {
   with_server(() => {
     (parent, child) = (sign_up("parent"), sign_up("child"))
     duel = start_race(parent, child, steps_per_day: 2, guest_extra_steps_per_day: 1)
-    expect parent.post("{duel}/gifts", `{"steps":3}`).int_at("race.steps_left") == 2
-    for gift in [`{"steps":0}`, `{"steps":-1}`, `{"steps":51}`] {
-      expect parent.post("{duel}/gifts", gift).status() == 400
-    }
+    expect give(parent, duel, 3).int_at("race.steps_left") == 2
+    for steps in [0, -1, 51] { expect give(parent, duel, steps).status() == 400 }
 
     expect child.get(duel).int_at("race.steps_left") == 6
 
     wait(day)
     expect parent.get(duel).int_at("race.steps_left") == 4
     expect child.get(duel).int_at("race.steps_left") == 9
+  })
+}
+
+test "gifts add up to at most 5,000 steps, and a list has at most 100" {
+  with_cave_race(whirlpool, steps_per_day: 50, (host, guest, duel) => {
+    for _ in 0..99 { expect give(host, duel, 50).status() == 200 }
+    expect give(host, duel, 1).status() == 200
+    expect_conflict(give(host, duel, 50), "too_many_gifts")
+    expect guest.get(duel).int_at("race.gifted_steps") == 4_951
+
+    expect give(host, duel, 49).status() == 200
+    expect guest.get(duel).int_at("race.gifted_steps") == 5_000
+    expect walk(guest, duel, "n".repeat(101)).status() == 400
   })
 }
 
@@ -49,9 +62,7 @@ test "the steps that are shown stop at the quota, which doesn't end the race" {
   with_server(() => {
     (host, guest) = (sign_up("ann"), sign_up("bo"))
     duel = start_race(host, guest, steps_per_day: 50, by_host: tiny_room, by_guest: tiny_room)
-    for _ in 0..100 {
-      expect host.post("{duel}/gifts", `{"steps":50}`).status() == 200
-    }
+    for _ in 0..100 { expect give(host, duel, 50).status() == 200 }
 
     expect_steps_left(guest, duel, 5_000)
 

@@ -3,8 +3,8 @@ import tasks
 import server/scenarios { day, kill, start, wait }
 import ../samples { open_hall, out_of_the_hall, plain_room, river_cave }
 import ./helpers {
-  expect_conflict, expect_maze, expect_steps_left, give_a_step, give_up, log_in, outcome_for,
-  sign_up, start_race, submit, walk, who_gave_up, with_cave_race, with_server,
+  expect_conflict, expect_maze, expect_steps_left, give, give_up, log_in, outcome_for, sign_up,
+  start_race, submit, walk, who_gave_up, with_cave_race, with_server,
 }
 
 with scenarios
@@ -113,8 +113,8 @@ test "one who gives up can still give steps, and their rival wins by getting out
     expect given_up.text_at("race.outcome") == "gave_up" and who_gave_up(given_up) == "true false"
     expect outcome_for(host, duel) == "exploring" and who_gave_up(host.get(duel)) == "false true"
 
-    expect_conflict(give_a_step(host, duel), "gave_up")
-    expect give_a_step(guest, duel).status() == 200
+    expect_conflict(give(host, duel, 1), "gave_up")
+    expect give(guest, duel, 1).status() == 200
     expect_steps_left(host, duel, 21)
     expect_steps_left(guest, duel, 0)
 
