@@ -157,7 +157,7 @@ pub fn Expedition.step(edit self, direction: Direction) {
   spec notebook_before = @notebook
   insight = @notebook.record(direction, feeling)
   (joined_fragments, known_ride) = (insight == :joined_fragments, insight == :known_ride)
-  if feeling is :carried(_, _) and not known_ride { @origins.push(end) }
+  if @notebook.fragments.size > @origins.size { @origins.push(end) }  // A fragment began here.
   @truth = proof_only(
     Truth {
       origins: @origins,

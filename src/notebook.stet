@@ -183,51 +183,51 @@ pub fn Notebook.record(edit self, direction: Direction, feeling: Feeling) -> Ins
     }
     :carried(entered, landed) => {
       @advance(direction)
-      @ride(entered, landed)
+      @ride(entered, landed, pushed_back_to: none)
     }
-    :pushed_back(_) => @wade(direction)
+    :pushed_back(landed) => {
+      stood = @here
+      @advance(direction)
+      @ride(:stream(opposite(direction)), landed, pushed_back_to: stood)
+    }
   }
 }
 
-// Steps into a stream that flows straight back. The explorer knows where that leaves them, even if
-// their last ride from that square landed in another fragment.
-fn Notebook.wade(edit self, direction: Direction) -> Insight? {
-  stood = @here
-  @advance(direction)
-  stream = Ground.stream(opposite(direction))
-  is_known = @recall_landing(stream) is not none
-  @note(:ground(stream))
-  @rides.push(Ride { entrance: @here, landing: stood })
-  @here = stood
-  if is_known { :known_ride } else { none }
-}
+// Follows the ride that begins on this square. An explorer who is pushed back knows where that
+// leaves them, even if their last ride from this square landed in another fragment.
+fn Notebook.ride(edit self, entered: Ground, landed: Ground, pushed_back_to: Place?) -> Insight? {
+  proved require if pushed_back_to is some(stood) { is_on_map(@fragments, stood) }
 
-// Follows the ride that begins on this square.
-fn Notebook.ride(edit self, entered: Ground, landed: Ground) -> Insight? {
-  claim @fragments.size == old @fragments.size + if result == :known_ride { 0 } else { 1 }
+  spec is_new = pushed_back_to is none and result != :known_ride
+  claim @fragments.size == old @fragments.size + if is_new { 1 } else { 0 }
+  claim if not is_new { @has_fragments_of(old self) and result != :joined_fragments }
   claim if result == :known_ride {
-    @has_fragments_of(old self) and any ride in old @rides { ride.entrance == old @here }
+    any ride in old @rides { ride.entrance == old @here }
   }
 
+  claim if pushed_back_to is some(stood) { @here == stood }
   claim every truth: Truth, from: Spot, end: Spot {
     if (old self).agrees(truth, from)
         and truth.has_unique_landmarks()
         and truth.has_fixed_landings()
         and truth.explains_ride(from, entered, end, landed)
-        and (result == :known_ride or truth.spot(old @fragments.size, Offset {}) == end) {
+        and (not is_new or truth.spot(old @fragments.size, Offset {}) == end)
+        and if pushed_back_to is some(stood) { truth.spot(stood.fragment, stood.at) == end } {
       @agrees(truth, end)
     }
   }
 
   entrance = @here
-  known_landing = @recall_landing(entered)
+  remembered = @recall_landing(entered)
+  known_landing = pushed_back_to else remembered
   @note(:ground(entered))
   if known_landing is some(landing) { @here = landing } else { @begin_fragment(landed) }
   @rides.push(Ride { entrance, landing: @here })
 
   // A stream that ends on a trapdoor has no way back, so this goes by what was stepped onto.
   if entered is :trapdoor { @rides.push(Ride { entrance: @here, landing: entrance }) }
-  if known_landing is none { @arrive(landed) } else { :known_ride }
+  if known_landing is none { return @arrive(landed) }
+  if remembered is none { none } else { :known_ride }
 }
 
 // Where a ride from this square landed last time. A ride is known only by its place on the map,
