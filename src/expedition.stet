@@ -4,20 +4,14 @@ part secrecy/expedition
 
 import ./grid { Direction, opposite, Spot }
 import ./layout { Layout, streams_push_back, trapdoors_work_both_ways }
-import ./notebook { Fact, Feeling, Ground, Notebook, Truth }
+import ./notebook { Fact, Feeling, Ground, Insight, Notebook, Truth }
 import ./plan { Plan, Tile }
 import ./progress { is_pushed_back, origins_after, positions_after, Progress, progress_after }
 
 pub type Milestone = took_treasure | escaped
 
 // One line of the explorer's journal.
-pub data Entry {
-  direction: Direction,
-  feeling: Feeling,
-  joined_fragments: Bool,
-  known_ride: Bool,
-  milestone: Milestone?,
-}
+pub data Entry { direction: Direction, feeling: Feeling, insight: Insight?, milestone: Milestone? }
 
 pub type Expedition {
   layout: Layout,
@@ -75,7 +69,9 @@ spec fn rides_in_step(layout: Layout, from: Spot, direction: Direction) -> [(Spo
 pub spec fn Expedition.is_in(self, layout: Layout) -> Bool { identical(@layout, layout) }
 
 // Whether each step was told as a known ride.
-pub spec fn Expedition.known_rides(self) -> [Bool] { @journal.map(entry => entry.known_ride) }
+pub spec fn Expedition.known_rides(self) -> [Bool] {
+  @journal.map(entry => entry.insight == :known_ride)
+}
 
 pub fn Expedition.progress(self) -> Progress {
   Progress { at: @at, has_treasure: @has_treasure, has_escaped: @has_escaped }
@@ -139,9 +135,8 @@ pub fn Expedition.step(edit self, direction: Direction) {
     == (old @has_escaped or (@has_treasure and @layout.plan.tile(@at) == :landmark(:exit)))
 
   // A known ride is one that the explorer has really taken before, and it adds no fragment.
-  claim if @journal.last() is some(told) and told.known_ride {
-    not told.joined_fragments
-      and @notebook.has_fragments_of(old @notebook)
+  claim if @journal.last() is some(told) and told.insight == :known_ride {
+    @notebook.has_fragments_of(old @notebook)
       and any ride in (old @truth).rides { ride.0 == @layout.plan.beyond(old @at, direction) }
   }
 
@@ -150,13 +145,12 @@ pub fn Expedition.step(edit self, direction: Direction) {
     @notebook.here == (old @notebook).here
       and @notebook.has_fragments_of(old @notebook)
       and @journal.last() is some(told)
-      and not told.joined_fragments
+      and told.insight != :joined_fragments
   }
 
   (feeling, end) = (feel(@layout, @at, direction), @layout.after_step(@at, direction))
   spec notebook_before = @notebook
   insight = @notebook.record(direction, feeling)
-  (joined_fragments, known_ride) = (insight == :joined_fragments, insight == :known_ride)
   if @notebook.fragments.size > @origins.size { @origins.push(end) }  // A fragment began here.
   @truth = proof_only(
     Truth {
@@ -184,7 +178,7 @@ pub fn Expedition.step(edit self, direction: Direction) {
   }
 
   if tile == :landmark(:exit) and @has_treasure { (@has_escaped, milestone) = (true, :escaped) }
-  @journal.push(Entry { direction, feeling, joined_fragments, known_ride, milestone })
+  @journal.push(Entry { direction, feeling, insight, milestone })
 }
 
 fn feel(layout: Layout, from: Spot, direction: Direction) -> Feeling {

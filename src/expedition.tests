@@ -103,7 +103,8 @@ test "the notebook has all that was felt and no more, and joins whenever a landm
       direction = Direction.all[rng.below(4)]
       is_repeat = model.step(layout.plan, expedition.at, direction)
       expedition.step(direction)
-      expect expedition.journal.last()?.known_ride == is_repeat
+      told = expedition.journal.last() else panic("a step adds a line")
+      expect (told.insight == :known_ride) == is_repeat
       if model.begun > origins.size { origins.push(expedition.at) }
     }
 
@@ -119,8 +120,8 @@ test "the notebook has all that was felt and no more, and joins whenever a landm
     here = expedition.notebook.here
     expect here.fragment == model.fragment and expedition.origins == origins
     expect origins[here.fragment].moved(here.at.east, here.at.south) == expedition.at
-    joins += expedition.journal.count(entry => entry.joined_fragments)
-    known_rides += expedition.journal.count(entry => entry.known_ride)
+    joins += expedition.journal.count(entry => entry.insight == :joined_fragments)
+    known_rides += expedition.journal.count(entry => entry.insight == :known_ride)
     pushed_back += model.pushed_back
   }
 

@@ -41,8 +41,8 @@ pub fn step_reply(entry: Entry) -> StepReply {
     felt,
     current,
     onto,
-    joined_fragments: entry.joined_fragments,
-    known_ride: entry.known_ride,
+    joined_fragments: entry.insight == :joined_fragments,
+    known_ride: entry.insight == :known_ride,
     story: tell(entry),
   }
 }
@@ -62,12 +62,11 @@ fn tell(entry: Entry) -> Text {
         + describe(landed)
   }
 
-  if entry.joined_fragments {
-    story.add(" You've been here before: two pieces of your map fit together.")
-  }
-
-  if entry.known_ride {
-    story.add(" You know this ride, and find your place on your map.")
+  match entry.insight {
+    some(:joined_fragments) =>
+      story.add(" You've been here before: two pieces of your map fit together.")
+    some(:known_ride) => story.add(" You know this ride, and find your place on your map.")
+    none => {}
   }
 
   match entry.milestone {
