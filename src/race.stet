@@ -41,7 +41,8 @@ data Explorer {
 // `latest_day` is the last day that a step or `settle` has recorded. The days before it are over
 // for good, even if the clock is set back.
 pub type Race { began: Moment, latest_day: Day, explorers: Pair<Explorer> }
-  // Nobody has taken more steps than they've been given, or than the quota.
+  // Nobody has taken more steps than they've been given, or than the quota. Claims spell the quota
+  // out, and don't use `max_steps`, so that a slip in that constant breaks a proof.
   claim every side in Side.all { is_within_allowance(@explorers.of(side), @latest_day) }
   claim every side in Side.all { @explorers.of(side).steps.size <= 5_000 }
   // Each began on a square that `nobody_gets_stuck` covers.
@@ -113,6 +114,7 @@ fn Explorer.replay(self) -> Expedition {
 }
 
 fn Race.day_at(self, now: Moment) -> Day {
+  // The claim has its own length for a day, so that a slip in the `24h` below breaks its proof.
   claim result == max(@latest_day, 1 + (now - @began).ms() / 86_400_000)
 
   max(@latest_day, 1 + (now - @began).ms() / (24h).ms())
@@ -180,6 +182,7 @@ pub fn Race.walk(edit self, side: Side, steps: [Direction], now: Moment) -> List
   copy expedition.journal.last_items(taken)
 }
 
+// The rule that `check_may_take` is proved to follow, so it shares no helper or constant with that.
 spec fn may_take(explorer: Explorer, count: Int, today: Day) -> Bool {
   allowance = today * explorer.steps_per_day + explorer.gifted_steps
   explorer.escaped_on is none
@@ -329,16 +332,6 @@ fn Race.outcome(self, side: Side) -> Outcome {
   outcome(@explorers.of(side), @explorers.of(side.rival()), @latest_day)
 }
 
-// The two players are told the same story, and the one who gets out first wins.
-pub proof fn outcomes_are_fair(ann: Explorer, bo: Explorer, today: Day) {
-  claim (outcome(ann, bo, today) is :won) == (outcome(bo, ann, today) is :lost)
-  claim (outcome(ann, bo, today) is :drawn)
-    == (ann.escaped_on is not none and ann.escaped_on == bo.escaped_on)
-  claim (outcome(ann, bo, today) is :won)
-    == (ann.escaped_on is some(day)
-      and (day < (bo.escaped_on else today) or (bo.escaped_on is none and bo.gave_up)))
-}
-
 // How one player is doing. None of it tells them anything about the maze that they're in.
 pub data Standing {
   outcome: Outcome,
@@ -371,7 +364,7 @@ pub fn Race.standing(self, side: Side, now: Moment) -> Standing {
   }
 }
 
-// What the two players are told at one moment.
+// The two players are told the same story, and the one who gets out first wins.
 pub proof fn standings_are_fair(race: Race, side: Side, now: Moment) {
   spec own = race.explorers.of(side)
   spec rival = race.explorers.of(side.rival())
