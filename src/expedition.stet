@@ -1,12 +1,12 @@
 // The referee: one explorer's walk through one maze. It knows where they really are, and tells them
 // and their notebook only what they feel.
-part secrecy/expedition
+part whole_walk, secrecy/expedition
 
 import ./grid { Direction, opposite, Spot }
-import ./layout { Layout, streams_push_back, trapdoors_work_both_ways }
+import ./layout { is_pushed_back, Layout, streams_push_back, trapdoors_work_both_ways }
 import ./notebook { Fact, Feeling, Ground, Insight, Notebook, Truth }
 import ./plan { Plan, Tile }
-import ./progress { is_pushed_back, origins_after, positions_after, Progress, progress_after }
+import ./progress { Progress, progress_after }
 
 pub type Milestone = took_treasure | escaped
 
@@ -68,42 +68,8 @@ spec fn rides_in_step(layout: Layout, from: Spot, direction: Direction) -> [(Spo
 
 pub spec fn Expedition.is_in(self, layout: Layout) -> Bool { identical(@layout, layout) }
 
-// Whether each step was told as a known ride.
-pub spec fn Expedition.known_rides(self) -> [Bool] {
-  @journal.map(entry => entry.insight == :known_ride)
-}
-
 pub fn Expedition.progress(self) -> Progress {
   Progress { at: @at, has_treasure: @has_treasure, has_escaped: @has_escaped }
-}
-
-// Laid on the maze at these origins, the notebook's fragments are true, and put its explorer here.
-pub spec fn fits_maze(notebook: Notebook, origins: [Spot], plan: Plan, position: Spot) -> Bool {
-  here = notebook.here
-  origins.size == notebook.fragments.size
-    and origins[here.fragment].moved(here.at.east, here.at.south) == position
-    and every fragment, marks in notebook.fragments {
-      every mark in marks {
-        origins[fragment].moved(mark.at.east, mark.at.south) is some(spot)
-          and is_true(plan, spot, mark.fact)
-      }
-    }
-}
-
-// The referee's record of a walk is what really happened.
-pub proof fn records_are_true(layout: Layout, start: Spot, steps: [Direction]) {
-  spec walked = expedition_after(layout, start, steps)
-  claim if walked is some(it) { it.journal.size == steps.size }
-  claim if walked is some(it) { it.positions == positions_after(layout, start, steps) }
-  claim if walked is some(it) {
-    it.origins == origins_after(layout, start, steps, it.known_rides())
-  }
-
-  claim if walked is some(it) { fits_maze(it.notebook, it.origins, layout.plan, it.at) }
-
-  decreases steps.size
-
-  if not steps.is_empty() { records_are_true(layout, start, steps[..steps.size - 1]) }
 }
 
 pub fn Expedition.new(layout: Layout, start: Spot) -> Expedition {

@@ -147,6 +147,14 @@ pub proof fn trapdoors_work_both_ways(layout: Layout, a: Spot, b: Spot) {
   ride_ends_on_shore(layout.plan, b, 0, longest_ride)
 }
 
+// Whether this step is into a stream whose arrow points back at `from`, and ends there.
+pub spec fn is_pushed_back(layout: Layout, from: Spot, direction: Direction) -> Bool {
+  layout.plan.beyond(from, direction) is some(next)
+    and layout.plan.tile(next) is some(:stream(flow))
+    and layout.plan.beyond(next, flow) == from
+    and layout.after_step(from, direction) == from
+}
+
 // A stream that flows straight back leaves an explorer where they stood, unless that's a trapdoor.
 pub proof fn streams_push_back(layout: Layout, from: Spot, direction: Direction, next: Spot) {
   require layout.plan.is_dry(from) and layout.plan.beyond(from, direction) == next

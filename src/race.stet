@@ -6,14 +6,14 @@ part race/ration, race/outcome, race/report, secrecy/race
 import error
 import server/store
 import ./expedition {
-  Entry, Expedition, expedition_after, fits_maze, records_are_true, only_feelings_are_told,
-  progress_is_alike, walks_feel_alike,
+  Entry, Expedition, expedition_after, fits_maze, only_feelings_are_told, origins_after,
+  positions_after, progress_is_alike, records_are_true, walks_feel_alike,
 }
 import ./grid { Direction, Spot }
 import ./maze { Maze }
 import ./notebook { Notebook }
 import ./plan { Plan }
-import ./progress { gets_out, origins_after, positions_after, Progress, progress_after }
+import ./progress { gets_out, Progress, progress_after }
 import ./sides { Pair, Side }
 import ./way_out { fewest_steps, is_fewest }
 

@@ -31,26 +31,6 @@ pub spec fn walks_feel_alike(
   walks_feel_alike(a, start_a, b, start_b, earlier) and steps_feel_alike(a, at_a, b, at_b, last)
 }
 
-// What the real referee makes of these steps. To a proof, it's none if the referee would panic.
-pub spec fn expedition_after(layout: Layout, start: Spot, steps: [Direction]) -> Expedition? {
-  claim if result is some(it) {
-    it.is_in(layout) and it.progress() == progress_after(layout, start, steps)
-  }
-
-  last = steps.last() else return begun(layout, start)
-  stepped(try expedition_after(layout, start, steps[..steps.size - 1]), last)
-}
-
-fn begun(layout: Layout, start: Spot) -> Expedition? {
-  if layout.plan.is_dry(start) { Expedition(layout, start) } else { none }
-}
-
-fn stepped(expedition: Expedition, direction: Direction) -> Expedition? {
-  var next = copy expedition
-  next.step(direction)
-  next
-}
-
 pub spec fn Expedition.tells_same_as(self, other: Expedition) -> Bool {
   identical(@notebook, other.notebook)
     and @journal == other.journal
