@@ -4,32 +4,27 @@
 // What must never happen, and what stops it:
 // - An explorer gets stuck. A race takes only a Maze, whose claims rule that out.
 // - A notebook shows what wasn't felt, or guesses at a join. An Expedition's claims rule that out.
-// - A known ride is a guess, adds a fragment or changes where a step ends. The claims of
-//   `Expedition.step` rule that out.
-// - A stream that pushes an explorer straight back adds a fragment, or moves them to another. The
-//   claims of `Expedition.step` rule that out too.
-// - Someone takes steps that they weren't given. A Race's claim rules that out.
-// - Someone is shown steps that they can't take. The claims of `Race.walk` rule that out.
-// - A retry takes a step twice. Its idempotency key outlasts the login that it was sent with.
-// - A retry of a write to a duel is refused, though the first worked. Whatever depends on the
-//   duel's state is refused inside `database.write`, and main.tests retries every such route.
+// - A ride that's known, or pushes the explorer back, adds a fragment or misplaces them. The claims
+//   of `Expedition.step` rule that out.
 // - An explorer learns what they haven't felt before they're out or have given up.
 //   secrecy/duel.stet proves that no answer depends on it.
 // - Someone walks in a maze that they've seen. It isn't revealed until the end of their walk is
 //   saved, and `seen_mazes_are_never_walked` rules out any step after that.
 // - A report shows a walk that didn't happen. The claims of `Race.watch` and `Race.reveal_to` rule
 //   that out.
-// - Someone wins without getting out first. A Race's claims and `standings_are_fair` rule that out.
-// - A result is taken back. None is told until it's saved, and `results_are_final` rules that out.
+// - Someone takes steps that they weren't given, or is shown steps that they can't take. The claims
+//   of Race and its `walk` rule that out.
+// - Someone wins without getting out first, or a result is taken back. None is told until it's
+//   saved, and a Race's claims, `standings_are_fair` and `results_are_final` rule both out.
+// - A retry is done twice, or is refused though the first worked. A key outlasts its login, and
+//   whatever depends on a duel's state is refused inside `database.write`. scenes/retries.tests
+//   retries every route that writes to a duel.
+// - An outsider sees or changes a duel, or a player rewrites one. Only access.stet can open one, by
+//   the first claim below. `State.rules` refuses such changes, and it's proved that none is tried.
 // - Someone joins or races a deleted member. The change that deletes one also empties their seats.
-// - A stranger gets an account without the joining code. Only `accounts.join` can make one, by the
-//   claims below, and its own claim says that it has checked the code.
-// - A stranger guesses at the joining code without limit. Only `Policy.admit` looks at it, and its
-//   claims say that each look costs a try, which only the right code gets back.
-// - The joining code is logged or saved. It's a Secret, which only joining.stet may expose.
-// - An outsider sees a duel. Only access.stet can open one, by the first claim below.
-// - An outsider changes a duel, or a player rewrites one. `State.rules` refuses both, and it's
-//   proved that no route tries.
+// - A stranger joins without the code, guesses at it freely, or finds it in the log or the data. By
+//   the claims below, only `accounts.join` makes an account, and only `Policy.admit` compares the
+//   code, which is a Secret. Their own claims say that it's checked first, and a guess costs a try.
 
 import cores
 import semaphore { Semaphore }
