@@ -16,9 +16,16 @@ fn open(stored: Private<Duel>) -> Duel {
 }
 
 // `State.rules` opens a row by its key, so its proofs need that to be the row's owner.
-fn open_to_change(id: Str, stored: Private<Duel>) -> Duel {
+fn open_row(id: Str, stored: Private<Duel>) -> Duel {
   if stored.owner != id { panic("a duel is saved under its own id") }
   open(stored)
+}
+
+// Returns a duel and this member's side of it. Someone else's gets 404, as if it didn't exist.
+fn find_duel(state: State, member_id: Str, id: Str) -> (Duel, Side) {
+  duel = open_row(id, error.found(state.duels.get(id)))
+  side = error.found(duel.side_of(member_id))
+  (duel, side)
 }
 
 fn player_for(tx: Tx) -> Player {
@@ -37,22 +44,20 @@ pub fn start_duel(edit state: State, tx: Tx, id: Str, terms: Terms, invitation: 
 // the duel's id.
 pub fn accept_invitation(edit state: State, tx: Tx, code: Str) -> (Text, View) {
   (id, stored) = error.found(state.duels.find(it => it.invitation, code))
-  var duel = open_to_change(id, stored)
+  var duel = open_row(id, stored)
   duel.seat_guest(player_for(tx))
   state.save_duel(id, duel)
   (id, duel.view(:guest, tx.now))
 }
 
-// Changes a duel that the change's member plays in, and returns their view of it afterward. Someone
-// else's duel gets 404.
+// Changes a duel that the change's member plays in, and returns their view of it afterward.
 pub fn change_duel<E>(
   edit state: State,
   tx: Tx,
   id: Str,
   change: fn(edit Duel, Side) fails E,
 ) -> View {
-  var duel = open_to_change(id, error.found(state.duels.get(id)))
-  side = error.found(duel.side_of(tx.user_id))
+  var (duel, side) = find_duel(state, tx.user_id, id)
   change(edit duel, side)
   state.save_duel(id, duel)
   duel.view(side, tx.now)
@@ -101,29 +106,27 @@ pub fn view_of(caller: SignedIn<Text>, stored: Private<Duel>, now: Moment) -> Vi
   duel.view(try duel.side_of(caller.id), now)
 }
 
-// Someone else's duel gets 404, as if it didn't exist.
 pub fn view_duel(state: State, caller: SignedIn<Text>, id: Str, now: Moment) -> View {
-  error.found(view_of(caller, error.found(state.duels.get(id)), now))
+  (duel, side) = find_duel(state, caller.id, id)
+  duel.view(side, now)
 }
 
-// Returns a duel and the caller's side of it. Someone else's gets 404.
-fn open_to_read(state: State, caller: SignedIn<Text>, id: Str) -> (Duel, Side) {
-  duel = open(error.found(state.duels.get(id)))
-  side = error.found(duel.side_of(caller.id))
-  (duel, side)
+pub fn terms_of(state: State, caller: SignedIn<Text>, id: Str) -> Terms {
+  (duel, _) = find_duel(state, caller.id, id)
+  duel.terms
 }
 
 pub fn findings(state: State, caller: SignedIn<Text>, id: Str) -> Findings {
-  (duel, side) = open_to_read(state, caller, id)
+  (duel, side) = find_duel(state, caller.id, id)
   duel.findings(side)
 }
 
 pub fn watch(state: State, caller: SignedIn<Text>, id: Str) -> Report {
-  (duel, side) = open_to_read(state, caller, id)
+  (duel, side) = find_duel(state, caller.id, id)
   duel.watch(side)
 }
 
 pub fn reveal_to(state: State, caller: SignedIn<Text>, id: Str) -> Report {
-  (duel, side) = open_to_read(state, caller, id)
+  (duel, side) = find_duel(state, caller.id, id)
   duel.reveal_to(side)
 }

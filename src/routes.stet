@@ -90,7 +90,7 @@ data Drawing is Json { drawing: List<Text> }
 
 fn submit_maze(caller: SignedIn<Text>, request: Request, id: Str, sent: Drawing) -> Response {
   // The maze is checked first, so that other writes needn't wait for that. Terms never change.
-  terms = show_duel(caller, request, id).terms catch refusal {
+  terms = database.read(request, state => access.terms_of(state, caller, id)) catch refusal {
     // The caller may have left since they first sent this, and only a write knows a retry.
     return database.write(request, caller, (_, _) => fail refusal)
   }
