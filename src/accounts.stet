@@ -1,4 +1,4 @@
-// Signing up, logging in and leaving.
+// Signing up, logging in and out, and deleting an account.
 import settings
 import server/account
 import server/http { Anyone, NoLimit, Request, Response, SignedIn }
@@ -15,7 +15,7 @@ pub fn add_routes(edit router: http.Router<Text>) {
   router.with(members.slow, group => {
     group.write("POST /join", join)
     group.write("POST /login", log_in)
-    group.write("DELETE /me", leave)
+    group.write("DELETE /me", delete_account)
   })
 
   // This also deletes the replies that were kept for a removed member's retries.
@@ -44,7 +44,7 @@ fn log_out(caller: SignedIn<Text>, request: Request) -> Response {
 }
 
 // Ten minutes after logging in, a member has to send their password to do this.
-fn leave(caller: SignedIn<Text>, request: Request) -> Response {
+fn delete_account(caller: SignedIn<Text>, request: Request) -> Response {
   password = account.password_if_sent(request)
   members.confirm_caller(request, caller, password, database, grace: 600s)
 
