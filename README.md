@@ -102,8 +102,8 @@ You walk south.
 +---+---+---+---+
 ```
 
-The stream has carried the child off, so their map is in two fragments. They have four steps left today,
-and Mum can give them two more. This prints 6.
+Here a stream has carried the child off, so their map is in two fragments. Wherever they started, they have
+four steps left today. Mum gives them two more, so this prints 6.
 
 ```sh
 curl -s $duel/gifts -H "$mum" --json '{"steps": 2}' > /dev/null
@@ -324,7 +324,7 @@ second maze came in.
   or fallen out of it from its twin. It puts you on your true square of a fragment that you already have,
   and adds or joins none. It never changes where you end up, or whether you get the treasure or get out.
   That a repeat is recognized when your fragment has that ride, and puts you where that fragment
-  remembers, is only tested. From any other fragment, a repeat isn't recognized.
+  remembers, is only tested.
 - **Being pushed back keeps your map whole.** If you step into a stream that flows straight back, and end
   where you stood, you keep your fragment and your place in it. No fragment is added, joined or given a
   number. That the ride is remembered is only tested.
